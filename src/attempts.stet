@@ -1,0 +1,95 @@
+// Boot attempts, and what each marker and timestamp of a capture does to them.
+import ./markers { Kind }
+import ./timestamps { Micros }
+
+// A whole marker in the capture. `marker` is its index in the list of markers.
+pub data Sighting { marker: Size, kind: Kind, start: Size, end: Size }
+
+// The highest time is kept in place of the last, since a console's clock can step back.
+pub data Times { first: Micros, highest: Micros } where first <= highest
+
+// What an attempt has shown: its banner, and the first string of each other kind.
+pub data Boot {
+  banner: Sighting,
+  panic: Sighting? = none,
+  hang: Sighting? = none,
+  ready: Sighting? = none,
+  times: Times? = none,
+}
+
+// An attempt runs from the first byte of its banner up to `end`, which isn't included.
+pub data Attempt { boot: Boot, end: Size, is_last: Bool }
+
+pub table Outcome | label: Str {
+  ready           | "ready"
+  panicked        | "panicked"
+  reset           | "reset before ready"
+  running         | "still running"
+}
+
+pub fn Attempt.start(self) -> Size { @boot.banner.start }
+
+pub fn Attempt.outcome(self) -> Outcome {
+  match (@boot.panic, @boot.ready) {
+    (some(panic), some(ready)) => if panic.start < ready.start { :panicked } else { :ready }
+    (some(_), none) => :panicked
+    (none, some(_)) => :ready
+    (none, none) => if @is_last { :running } else { :reset }
+  }
+}
+
+pub fn Attempt.elapsed(self) -> Micros? { @boot.times.map(times => times.highest - times.first) }
+
+// What has to be remembered between one byte and the next. It's told of markers and timestamps in
+// the order in which they start.
+pub data Tracker {
+  boot: Boot? = none,     // This is none until the first banner.
+  markers_end: Size = 0,  // This is the furthest that any marker so far has reached.
+}
+
+// A marker that's only a part of a longer one means nothing, as with "ready" in "not ready".
+fn Tracker.is_inside_marker(self, sighting: Sighting) -> Bool { sighting.end <= @markers_end }
+
+// Banners that overlap belong to one boot, as when "====" is found twice in "=====".
+fn Tracker.begins_attempt(self, sighting: Sighting) -> Bool {
+  overlaps_banner = @boot is some(boot) and sighting.start < boot.banner.end
+  sighting.kind is :banner and not @is_inside_marker(sighting) and not overlaps_banner
+}
+
+// Returns the attempt that this marker ends, if it ends one.
+pub fn Tracker.ended_by(self, sighting: Sighting) -> Attempt? {
+  if not @begins_attempt(sighting) { return none }
+  Attempt { boot: try @boot, end: sighting.start, is_last: false }
+}
+
+// Returns the attempt that's under way when the capture ends, if there has been a banner.
+pub fn Tracker.last_attempt(self, capture_size: Size) -> Attempt? {
+  Attempt { boot: try @boot, end: capture_size, is_last: true }
+}
+
+pub fn Tracker.after_marker(self, sighting: Sighting) -> Tracker {
+  if @is_inside_marker(sighting) { return self }
+  boot: Boot? = if @begins_attempt(sighting) {
+    Boot { banner: sighting }
+  } else {
+    @boot.map(boot => boot.with_sighting(sighting))
+  }
+
+  Tracker { boot, markers_end: sighting.end }
+}
+
+fn Boot.with_sighting(self, sighting: Sighting) -> Boot {
+  match sighting.kind {
+    :banner => self
+    :panic => Boot { ..self, panic: @panic else sighting }
+    :hang => Boot { ..self, hang: @hang else sighting }
+    :ready => Boot { ..self, ready: @ready else sighting }
+  }
+}
+
+pub fn Tracker.see_time(edit self, time: Micros) {
+  if edit @boot is some(boot) {
+    times = boot.times else Times { first: time, highest: time }
+    boot.times = Times { first: times.first, highest: max(times.highest, time) }
+  }
+}

@@ -1,0 +1,76 @@
+import ./attempts { Outcome }
+import ./markers { Marker }
+
+fn example_markers() -> Markers {
+  Markers.new([
+    Marker { kind: :banner, text: "BOOT" },
+    Marker { kind: :banner, text: "BOOT SPL" },
+    Marker { kind: :banner, text: "====" },
+    Marker { kind: :panic, text: "Oops" },
+    Marker { kind: :panic, text: "not ready" },
+    Marker { kind: :hang, text: "lockup" },
+    Marker { kind: :ready, text: "ready" },
+    Marker { kind: :ready, text: "BOOT>" },
+    Marker { kind: :ready, text: "USB" },
+  ])
+}
+
+fn attempts_in(capture: [u8]) -> List<Attempt> {
+  var progress = Progress {}
+  scan_bytes(example_markers(), Window { text: capture, offset: 0 }, capture.size, edit progress)
+  if progress.tracker.last_attempt(capture.size) is some(last) { progress.ended.push(last) }
+  progress.ended
+}
+
+fn ranges(capture: [u8]) -> List<(Int, Int)> {
+  attempts_in(capture).map(attempt => (Int(attempt.start()), Int(attempt.end)))
+}
+
+fn outcomes(capture: [u8]) -> List<Outcome> { attempts_in(capture).map(each => each.outcome()) }
+
+fn elapsed(capture: [u8]) -> List<Int> { attempts_in(capture).map(each => each.elapsed() else -1) }
+
+test "attempts run from one banner to the next" {
+  expect ranges("") == []
+  expect ranges("Oops ready") == []
+  expect ranges("..BOOT..BOOTBOOT.") == [(2, 8), (8, 12), (12, 17)]
+}
+
+test "each outcome" {
+  expect outcomes("BOOT ready BOOT Oops BOOT BOOT") == [:ready, :panicked, :reset, :running]
+  expect outcomes("BOOT ready") == [:ready]
+  expect outcomes("BOOT Oops") == [:panicked]
+  expect outcomes("Oops ready BOOT") == [:running]
+}
+
+test "the first of a panic and a ready string decides" {
+  expect outcomes("BOOT Oops ready Oops") == [:panicked]
+  expect outcomes("BOOT ready Oops ready") == [:ready]
+}
+
+test "a hang is recorded, and decides nothing" {
+  capture = "BOOT lockup BOOT lockup ready BOOT lockup"
+  expect outcomes(capture) == [:reset, :ready, :running]
+  expect attempts_in(capture).all(attempt => attempt.boot.hang is not none)
+}
+
+test "a marker inside a longer one doesn't count" {
+  expect ranges("BOOT SPL") == [(0, 8)]
+  expect outcomes("BOOT BOOT>") == [:ready]
+  expect attempts_in("BOOT not ready")[0].boot.ready is none
+}
+
+test "an outcome string that runs into a banner doesn't hide it" {
+  expect ranges("BOOT USBOOT") == [(0, 7), (7, 11)]
+  expect outcomes("BOOT USBOOT") == [:ready, :running]
+}
+
+test "banners that overlap begin one attempt" {
+  expect ranges("=======") == [(0, 7)]
+  expect ranges("========") == [(0, 4), (4, 8)]
+}
+
+test "the elapsed time runs from an attempt's first timestamp to its highest" {
+  expect elapsed("[9.000] BOOT [1.000] [3.500] BOOT BOOT [7.000]") == [2_500_000, -1, 0]
+  expect elapsed("BOOT [1.000] [3.000] [0.000]") == [2_000_000]
+}

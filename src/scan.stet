@@ -23,6 +23,28 @@ pub fn scan_bytes(markers: Markers, window: Window, count: Size, edit progress: 
   }
 }
 
+// The fast version, which jumps from marker to marker, and from "[" to "[" between them.
+pub fn scan_chunk(markers: Markers, window: Window, count: Size, edit progress: Progress) {
+  require count <= window.text.size
+  tested claim same as scan_bytes
+
+  text = window.text
+  var at: Size = 0, found = markers.find(text, 0)
+  while at < count {
+    stop = min(found?.start else count, count)
+    next = at + text[at..stop].find_or_end('[')
+    if next == count { return }
+
+    if found is some(marker) and marker.start == next {
+      progress.see_marker(sighting_of(markers, marker.index, window.offset + next))
+      found = markers.find(text, next + 1)  // Markers may overlap.
+    }
+
+    if timestamps.time_at(text, next) is some(time) { progress.tracker.see_time(time) }
+    at = next + 1
+  }
+}
+
 fn sighting_of(markers: Markers, index: Size, start: Size) -> Sighting {
   require index < markers.list.size
 

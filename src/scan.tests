@@ -74,3 +74,29 @@ test "the elapsed time runs from an attempt's first timestamp to its highest" {
   expect elapsed("[9.000] BOOT [1.000] [3.500] BOOT BOOT [7.000]") == [2_500_000, -1, 0]
   expect elapsed("BOOT [1.000] [3.000] [0.000]") == [2_000_000]
 }
+
+// Pieces that join up into markers, parts of markers, overlaps and timestamps.
+table Piece | text: Str {
+  boot      | "BOOT"
+  spl       | " SPL"
+  prompt    | ">"
+  rule      | "==="
+  oops      | "Oops"
+  negation  | "not "
+  ready     | "ready"
+  lockup    | "lockup"
+  us        | "US"
+  early     | "[ 1.000]"
+  late      | "[2.500000]"
+  bracket   | "["
+}
+
+test "a whole chunk gives what its single bytes do" (pieces: List<Piece>, left_over: u8) {
+  capture = pieces.map(piece => piece.text).join("")
+  window = Window { text: capture, offset: 1000 }
+  count = capture.size - Int(left_over) % (capture.size + 1)
+  var by_chunk = Progress {}, by_bytes = Progress {}
+  scan_chunk(example_markers(), window, count, edit by_chunk)
+  scan_bytes(example_markers(), window, count, edit by_bytes)
+  expect by_chunk == by_bytes
+}

@@ -1,0 +1,85 @@
+import sim
+import ./markers { Kind }
+
+fn example_markers() -> List<Marker> {
+  [
+    Marker { kind: :banner, text: "U-Boot" },
+    Marker { kind: :panic, text: "Unable to" },
+    Marker { kind: :panic, text: "login failed" },
+    Marker { kind: :ready, text: "login" },
+  ]
+}
+
+// Returns all of the capture's attempts in the Ending, and not just the last ones.
+fn split(markers: [Marker], reads: [[u8]]) -> Ending {
+  var splitter = Splitter.new(Markers.new(markers)), attempts = List<Attempt>()
+  for chunk in reads { attempts.append(splitter.push(chunk)) }
+  ending = splitter.finish()
+  Ending { ..ending, attempts: attempts + ending.attempts }
+}
+
+test "any two cuts give the same answer as none" {
+  capture = "xU-Boot[ 1.000]login failed[2.500]U-Boot login U-B".bytes
+  whole = split(example_markers(), [capture])
+  expect whole.attempts.map(attempt => attempt.outcome()) == [:panicked, :ready]
+  expect whole.attempts[0].elapsed() == 1_500_000
+  for second in 0..=capture.size {
+    for first in 0..=second {
+      reads = [capture[..first], capture[first..second], capture[second..]]
+      expect split(example_markers(), reads) == whole
+    }
+  }
+}
+
+test "an attempt is returned as soon as the next banner is whole" {
+  var splitter = Splitter.new(Markers.new(example_markers()))
+  expect splitter.push("U-Boot login U-Boo").is_empty()
+  expect splitter.push("t").map(attempt => attempt.end) == [13]
+}
+
+test "a cut-off banner is pending, and its bytes stay in the last attempt" {
+  ending = split(example_markers(), ["U-Boot\nU-Boo".bytes])
+  expect ending.attempts.map(attempt => (attempt.end, attempt.outcome())) == [(12, :running)]
+  expect ending.pending == [Pending { marker: example_markers()[0], start: 7 }]
+}
+
+test "every marker that the last bytes could begin is pending" {
+  ending = split(example_markers(), ["..U".bytes])
+  expect ending.attempts.is_empty()
+  expect ending.pending.map(pending => pending.marker.text) == ["U-Boot", "Unable to"]
+}
+
+test "a whole marker at the end counts, though a longer one is pending" {
+  ending = split(example_markers(), ["U-Boot login".bytes])
+  expect ending.attempts[0].outcome() == :ready
+  expect ending.pending.map(pending => pending.marker.text) == ["login failed"]
+}
+
+test "a long line isn't held back" {
+  var splitter = Splitter.new(Markers.new(example_markers()))
+  _ = splitter.push("[")
+  for _ in 0..100 {
+    _ = splitter.push("     ")
+    expect splitter.held.size < 32
+  }
+}
+
+// A few letters make markers that overlap, nest and begin with a timestamp's bytes.
+fn any_word(size: Int) -> Text {
+  List.filled_by(size, _ => sim.one_of(["a", "b", "["])).join("")
+}
+
+test "any markers and any reads give what one read does" (size: u8) {
+  var markers = List<Marker>()
+  for kind in [Kind.banner, :banner, :panic, :hang, :ready] {
+    text = any_word(1 + Sim.below(4))
+    if not markers.any(marker => marker.text == text) { markers.push(Marker { kind, text }) }
+  }
+
+  capture =
+    List.filled_by(size % 40, i => sim.one_of([any_word(3), "[{i}.000]", "1.000]"])).join("")
+  trace((markers, capture))
+  whole = split(markers, [capture.bytes])
+  expect split(markers, capture.bytes.chunks(1).list()) == whole
+  expect split(markers, capture.bytes.chunks(2 + Sim.below(9)).list()) == whole
+}

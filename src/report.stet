@@ -1,0 +1,94 @@
+// The table of attempts and its totals. Columns have fixed widths, so that each row can be printed
+// as soon as its attempt ends.
+import ./attempts { Attempt, Outcome, Sighting }
+import ./markers { Marker }
+import ./splitter { Ending, Pending }
+import ./timestamps { Micros }
+
+const heading = "ATTEMPT       START         END       ELAPSED  OUTCOME             SEEN\n"
+
+pub type Report {
+  labels: List<Text>,  // This has each marker as it's printed.
+  attempts: Size = 0,
+  by_outcome: List<Size> = List.filled(Outcome.all.size, 0),
+  hangs: Size = 0,
+}
+
+pub fn Report.new(markers: [Marker]) -> Report { Report { labels: markers.map(label) } }
+
+// Returns the rows for the next attempts. The heading comes with the first row.
+pub fn Report.rows(edit self, attempts: [Attempt]) -> Text {
+  var out = ""
+  for attempt in attempts {
+    if @attempts == 0 { out.add(heading) }
+    @attempts += 1
+    @by_outcome[Int(attempt.outcome())] += 1
+    if attempt.boot.hang is not none { @hangs += 1 }
+    @add_row(attempt, edit out)
+  }
+
+  out
+}
+
+// Returns the last rows, the totals and the pending markers.
+pub fn Report.finish(edit self, ending: Ending) -> Text {
+  var out = @rows(ending.attempts)
+  if @attempts > 0 { out.add("\n") }
+  out.add("{@attempts.with_noun("attempt", "attempts")} in ")
+  out.add("{ending.capture_size.with_noun("byte", "bytes")}: {@totals()}\n")
+  for pending in ending.pending { out.add(pending_line(pending, ending.capture_size)) }
+  out
+}
+
+fn Report.add_row(self, attempt: Attempt, edit out: Text) {
+  elapsed = attempt.elapsed().map(seconds_text) else "-"
+  add_column("{@attempts}", 7, edit out)
+  add_column("{attempt.start()}", 10, edit out)
+  add_column("{attempt.end}", 10, edit out)
+  add_column(elapsed, 12, edit out)
+  out.add("{attempt.outcome().label.pad_end(18)}  {@labels[attempt.boot.banner.marker]}")
+  for sighting in strings_in_order(attempt) {
+    out.add(", {@labels[sighting.marker]} at {sighting.start}")
+  }
+
+  out.add("\n")
+}
+
+fn add_column(cell: Str, width: Size, edit out: Text) { out.add("{cell.pad_start(width)}  ") }
+
+fn seconds_text(time: Micros) -> Text { "{time / 1_000_000}.{(time % 1_000_000).zero_pad(6)}s" }
+
+fn strings_in_order(attempt: Attempt) -> List<Sighting> {
+  boot = attempt.boot
+  [boot.panic, boot.hang, boot.ready].filter_map(seen => seen).sorted_by(seen => seen.start)
+}
+
+fn Report.totals(self) -> Text {
+  if @attempts == 0 { return "no banner was found" }
+  counts = Outcome.all.map(outcome => "{@by_outcome[Int(outcome)].with_commas()} {outcome.label}")
+  hangs = if @hangs > 0 { " ({@hangs.with_commas()} with a hang string)" } else { "" }
+  "{counts.join(", ")}{hangs}"
+}
+
+fn pending_line(pending: Pending, capture_size: Size) -> Text {
+  progress = "{capture_size - pending.start} of its {pending.marker.text.size} bytes"
+  "pending: {label(pending.marker)} at {pending.start}, cut off after {progress}\n"
+}
+
+// Returns a marker's kind and its quoted text, on one line even if the text has a line break.
+pub fn label(marker: Marker) -> Text {
+  var out = "{marker.kind.name} \""
+  for char in marker.text.chars {
+    match char {
+      '\n' => out.add(`\n`)
+      '\r' => out.add(`\r`)
+      '"' | '\\' => out.add("\\{char}")
+      _ if char.is_unsafe_to_print() => out.add("\\u\{{Int(char).hex(1)}}")
+      else => out.push_char(char)
+    }
+  }
+
+  out + "\""
+}
+
+expect label(Marker { kind: :ready, text: "\r\n\"é\\\u{1b}" }) == `ready "\r\n\"é\\\u{1b}"`

@@ -3,7 +3,9 @@
 // Reads a serial console capture, and prints a row for each boot attempt as it ends.
 import cli
 import io
+import sockets
 import system
+import tasks
 import ./markers { Marker, MarkerText, Markers }
 import ./report { Report }
 import ./splitter { Splitter }
@@ -43,23 +45,30 @@ fn markers_from(options: Options) -> Markers {
   }
 }
 
+// A row is printed even after a signal, since the splitter won't return its attempt again.
 fn print(text: Str) {
   if text.is_empty() { return }
-  io.write_stdout(text) catch e { fail Failure.write_failed("the table is incomplete: {e}") }
+  tasks.uncanceled(forever, () => io.write_stdout(text)) catch e {
+    fail Failure.write_failed("the table is incomplete: {e}")
+  }
 }
 
 fn run(options: Options) {
   var splitter = Splitter.new(markers_from(options))
   var report = Report.new(splitter.markers.list)
+  var problem: Text? = none
   {
     for chunk in io.reader_or_stdin(options.file?.path()) {
       print(report.rows(splitter.push(chunk)))
     }
   } catch io.Error(e) {
-    fail Failure.read_failed("{e}")
+    problem = if e.reason is :canceled { "interrupted before the capture ended" } else { "{e}" }
   }
 
-  print(report.finish(splitter.finish()))
+  // If reading stops early, as when a serial adapter is unplugged, what was read is still reported.
+  ending = splitter.finish()
+  if problem is none or ending.capture_size > 0 { print(report.finish(ending)) }
+  if problem is some(message) { fail Failure.read_failed(message) }
 }
 
 // Prints the message on standard error, with any control characters escaped, and returns the code.
@@ -67,8 +76,7 @@ fn report_error(exit_code: u8, message: Str) -> u8 {
   io.report(exit_code, "bootsplit: {system.unquoted_line(message)}")
 }
 
-fn main() -> u8 {
-  options = cli.read<Options>("bootsplit") catch e { return cli.report(e) }
+fn run_to_exit_code(options: Options) -> u8 {
   run(options) catch failure {
     return match failure {
       :bad_markers(message) | :read_failed(message) => report_error(2, message)
@@ -77,4 +85,14 @@ fn main() -> u8 {
   }
 
   0
+}
+
+fn main() -> u8 {
+  options = cli.read<Options>("bootsplit") catch e { return cli.report(e) }
+  (exit_code, received) =
+    sockets.until_signal([:int, :term, :hup], 5s, () => run_to_exit_code(options))
+
+  // A shell expects a run that was cut short to end by the signal that did it.
+  if exit_code != 0 and received is some(signal) { Signals.exit_with_signal(signal) }
+  exit_code
 }

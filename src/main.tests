@@ -1,5 +1,5 @@
 // These tests run the real main on a simulated machine.
-import server/scenarios { CommandResult, run_command, start_command }
+import server/scenarios { becomes_true, CommandResult, run_command, start_command }
 
 const marker_options = "-b U-Boot -p Oops --hang lockup -r login:"
 
@@ -79,5 +79,18 @@ test "a table that can't be written is reported" with scenarios {
     process = start_command("{marker_options} night.log")
     process.close_output()
     expect process.wait_for_exit(1m) == 3
+  })
+}
+
+test "rows are printed as a pipe delivers them, and Ctrl-C finishes the table" with scenarios {
+  with_tool(() => {
+    process = start_command(marker_options)
+    process.type_text(night)
+    expect becomes_true(1s, () => process.stdout().contains("reset before ready"))
+    expect not process.stdout().contains("still running")
+    process.signal(:int)
+    expect process.wait_for_exit(1s) == 130
+    expect process.stdout() == night_table
+    expect process.stderr() == "bootsplit: interrupted before the capture ended\n"
   })
 }

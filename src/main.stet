@@ -1,4 +1,4 @@
-// bootsplit --banner TEXT [--panic TEXT] [--hang TEXT] [--ready TEXT] [FILE]
+// bootsplit --banner TEXT [--panic TEXT] [--hang TEXT] [--ready TEXT] [--follow] [FILE]
 //
 // Reads a serial console capture, and prints a row for each boot attempt as it ends.
 import cli
@@ -6,6 +6,7 @@ import io
 import sockets
 import system
 import tasks
+import ./capture
 import ./markers { Marker, MarkerText, Markers }
 import ./report { Report }
 import ./splitter { Splitter }
@@ -18,7 +19,10 @@ data Options {
   panics: List<MarkerText>,   // a string that shows a panic
   hangs: List<MarkerText>,    // a string that shows a hang
   readies: List<MarkerText>,  // a string that shows that the board is ready
-} where banners.size > 0, "at least one --banner is required"
+  follow: Bool,               // keep reading FILE as it grows, until Ctrl-C
+}
+  where banners.size > 0, "at least one --banner is required",
+    not follow or (file is some(named) and named.file() is not none), "--follow needs a FILE"
 
 Options is cli.Cli {
   file as "FILE",
@@ -53,16 +57,26 @@ fn print(text: Str) {
   }
 }
 
+fn read_capture<E>(options: Options, handle: fn([u8]) fails E) {
+  path = options.file?.path()
+  if options.follow and path is some(growing) {
+    capture.follow(growing, handle)
+  } else {
+    capture.read(path, handle)
+  }
+}
+
 fn run(options: Options) {
   var splitter = Splitter.new(markers_from(options))
   var report = Report.new(splitter.markers.list)
   var problem: Text? = none
-  {
-    for chunk in io.reader_or_stdin(options.file?.path()) {
-      print(report.rows(splitter.push(chunk)))
+  read_capture(options, chunk => print(report.rows(splitter.push(chunk)))) catch e {
+    problem = match e {
+      io.Error { reason: :canceled, .. } => "interrupted before the capture ended"
+      io.Error(error) => "{error}"
+      capture.Truncated(file) => "\"{file.name}\": it got shorter while it was being followed"
+      Failure(failure) => fail failure
     }
-  } catch io.Error(e) {
-    problem = if e.reason is :canceled { "interrupted before the capture ended" } else { "{e}" }
   }
 
   // If reading stops early, as when a serial adapter is unplugged, what was read is still reported.

@@ -1,5 +1,6 @@
 // These tests run the real main on a simulated machine.
-import server/scenarios { becomes_true, CommandResult, run_command, start_command }
+import tasks
+import server/scenarios { becomes_true, CommandResult, run_command, start_command, write_file }
 
 const marker_options = "-b U-Boot -p Oops --hang lockup -r login:"
 
@@ -92,5 +93,45 @@ test "rows are printed as a pipe delivers them, and Ctrl-C finishes the table" w
     expect process.wait_for_exit(1s) == 130
     expect process.stdout() == night_table
     expect process.stderr() == "bootsplit: interrupted before the capture ended\n"
+  })
+}
+
+test "a followed file gives the finished file's table, wherever its writer pauses" (pause: u8)
+    with scenarios {
+  with_tool(() => {
+    write_file("live.log", night[..Int(pause) % night.size])
+    process = start_command("{marker_options} --follow live.log")
+    _ = tasks.sleep(2s)
+
+    // The signal comes before the next poll, and these bytes still count.
+    write_file("live.log", night)
+    process.signal(:int)
+    expect process.wait_for_exit(1s) == 0
+    expect process.stdout() == night_table
+  })
+}
+
+test "a followed file's rows appear as it grows, and it mustn't shrink" with scenarios {
+  with_tool(() => {
+    write_file("live.log", "U-Boot Oops U-B")
+    process = start_command("{marker_options} --follow live.log")
+    _ = tasks.sleep(2s)
+    expect process.stdout() == ""
+    write_file("live.log", "U-Boot Oops U-Boot")
+    expect becomes_true(1s, () => process.stdout().contains("panicked"))
+
+    write_file("live.log", "")
+    expect process.wait_for_exit(1s) == 2
+    expect process.stdout().contains("2 attempts in 18 bytes")
+    expect process.stderr()
+      == "bootsplit: \"live.log\": it got shorter while it was being followed\n"
+  })
+}
+
+test "only a file can be followed" with scenarios {
+  with_tool(() => {
+    result = run_command(each("-b x --follow", "-b x --follow -"))
+    expect result.exit_code == 2 and result.stderr.contains("--follow needs a FILE")
+    expect run_command("-b x --follow logs") == refusal(`"logs": it's a folder`)
   })
 }

@@ -16,3 +16,32 @@ expect_text out 'banner "\nBoot é", panic "---[ end" at 13'
 { printf 'U-Boot U-'; sleep 0.2; printf 'Boot U-B'; } | "$PROGRAM" -b U-Boot > out
 expect_text out '2 attempts in 17 bytes'
 expect_text out 'pending: banner "U-Boot" at 14'
+
+# Waits up to 20 seconds for the program to print some text.
+await_text() {
+  for _ in $(seq 200); do
+    if grep -qF -- "$2" "$1"; then return; fi
+    sleep 0.1
+  done
+  expect_text "$1" "$2"
+}
+
+# A file that grows while it's followed. The bytes that come just before the signal count too.
+printf 'U-Boot Oops U-' > growing
+: > out
+"$PROGRAM" -b U-Boot -p Oops -r login: --follow growing > out &
+follower=$!
+trap 'kill $follower' EXIT
+printf 'Boot log' >> growing
+await_text out panicked
+printf 'in:' >> growing
+trap - EXIT
+kill -TERM $follower
+wait $follower
+expect_text out '2 attempts in 25 bytes: 1 ready, 1 panicked'
+
+# A named pipe ends when its writer closes it, even with --follow.
+mkfifo pipe
+printf 'U-Boot U-Boot' > pipe &
+"$PROGRAM" -b U-Boot --follow pipe > out
+expect_text out '2 attempts in 13 bytes'

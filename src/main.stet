@@ -29,7 +29,8 @@ Options is cli.Cli {
   banners as "-b --banner TEXT",
   panics as "-p --panic TEXT",
   hangs as "--hang TEXT",
-  readies as "-r --ready TEXT"
+  readies as "-r --ready TEXT",
+  follow as "-f --follow"
 }
 
 // The ways that a run can fail. Each one holds the message for the user.

@@ -100,7 +100,7 @@ test "a followed file gives the finished file's table, wherever its writer pause
     with scenarios {
   with_tool(() => {
     write_file("live.log", night[..Int(pause) % night.size])
-    process = start_command("{marker_options} --follow live.log")
+    process = start_command("{marker_options} -f live.log")
     _ = tasks.sleep(2s)
 
     // The signal comes before the next poll, and these bytes still count.
@@ -114,7 +114,7 @@ test "a followed file gives the finished file's table, wherever its writer pause
 test "a followed file's rows appear as it grows, and it mustn't shrink" with scenarios {
   with_tool(() => {
     write_file("live.log", "U-Boot Oops U-B")
-    process = start_command("{marker_options} --follow live.log")
+    process = start_command("{marker_options} -f live.log")
     _ = tasks.sleep(2s)
     expect process.stdout() == ""
     write_file("live.log", "U-Boot Oops U-Boot")

@@ -1,5 +1,6 @@
 import sim
 import ./markers { Kind }
+import ./model
 
 fn example_markers() -> List<Marker> {
   [
@@ -69,7 +70,18 @@ fn any_word(size: Int) -> Text {
   List.filled_by(size, _ => sim.one_of(["a", "b", "["])).join("")
 }
 
-test "any markers and any reads give what one read does" (size: u8) {
+fn as_row(attempt: Attempt) -> model.Row {
+  model.Row {
+    start: attempt.start(),
+    end: attempt.end,
+    outcome: attempt.outcome().label,
+    panic: attempt.boot.panic?.start,
+    hang: attempt.boot.hang?.start,
+    ready: attempt.boot.ready?.start,
+  }
+}
+
+test "any markers and any reads give the model's answer" (size: u8) {
   var markers = List<Marker>()
   for kind in [Kind.banner, :banner, :panic, :hang, :ready] {
     text = any_word(1 + Sim.below(4))
@@ -80,6 +92,8 @@ test "any markers and any reads give what one read does" (size: u8) {
     List.filled_by(size % 40, i => sim.one_of([any_word(3), "[{i}.000]", "1.000]"])).join("")
   trace((markers, capture))
   whole = split(markers, [capture.bytes])
+  expect whole.attempts.map(as_row) == model.rows(markers, capture)
+  expect whole.pending.map(pending => pending.marker) == model.pending(markers, capture)
   expect split(markers, capture.bytes.chunks(1).list()) == whole
   expect split(markers, capture.bytes.chunks(2 + Sim.below(9)).list()) == whole
 }

@@ -18,6 +18,26 @@ pub data Found { start: Size, index: Size }
 
 // A set of markers with different texts.
 pub type Markers { pub readonly list: List<Marker>, searcher: multi_search.Searcher }
+  claim compile(@list) is some(compiled) and identical(compiled, @searcher)
+
+// All of this marker is in the text at `at`.
+pub spec fn Markers.is_at(self, index: Int, text: [u8], at: Int) -> Bool {
+  0 <= index < @list.size and appears_at(text, @list[index].text.bytes, at)
+}
+
+pub spec fn Markers.has_none_at(self, text: [u8], at: Int) -> Bool {
+  every index in 0..@list.size { not @is_at(index, text, at) }
+}
+
+// This marker is at `at`, and any other that's there is shorter, or else as long and listed later.
+pub spec fn Markers.is_longest_at(self, index: Int, text: [u8], at: Int) -> Bool {
+  @is_at(index, text, at) and every other in 0..@list.size {
+    if @is_at(other, text, at) {
+      @list[other].text.size <= @list[index].text.size
+        and if other < index { @list[other].text.size < @list[index].text.size }
+    }
+  }
+}
 
 // A marker that's given twice counts once.
 pub fn Markers.new(given: [Marker]) -> Markers {
@@ -41,9 +61,24 @@ fn compile(list: [Marker]) -> multi_search.Searcher? {
 // Returns the index of the longest marker that starts exactly at `at`.
 pub fn Markers.longest_at(self, text: [u8], at: Size) -> Size? {
   require at <= text.size
+  claim if result is some(index) { @is_longest_at(index, text, at) } else { @has_none_at(text, at) }
 
   var longest: Size? = none, longest_size = 0
   for index, marker in @list {
+    invariant if longest is some(best) {
+      best < index and @is_at(best, text, at) and longest_size == @list[best].text.size
+    } else {
+      longest_size == 0
+    }
+
+    invariant every other in 0..index {
+      if @is_at(other, text, at) {
+        longest is some(best)
+          and @list[other].text.size <= longest_size
+          and if other < best { @list[other].text.size < longest_size }
+      }
+    }
+
     if marker.text.size > longest_size and text[at..].starts_with(marker.text) {
       longest = index
       longest_size = marker.text.size
@@ -56,6 +91,11 @@ pub fn Markers.longest_at(self, text: [u8], at: Size) -> Size? {
 // Returns the first place from `from` on where `longest_at` finds a marker, in one fast pass.
 pub fn Markers.find(self, text: [u8], from: Size) -> Found? {
   require from <= text.size
+  claim if result is some(found) {
+    from <= found.start and @is_longest_at(found.index, text, found.start)
+  }
+
+  claim every at in from..(result?.start else text.size) { @has_none_at(text, at) }
 
   found = try @searcher.find(text, from)
   Found { start: found.start, index: found.index }

@@ -4,16 +4,17 @@ import ./markers { Markers }
 import ./timestamps
 
 // Part of a capture, which begins `offset` bytes into it.
-pub data Window { text: [u8], offset: Size }
+pub data Window { text: [u8], offset: Size } where offset + text.size <= Size.largest()
 
 // The tracker, and the attempts that have ended on its way.
-pub data Progress { tracker: Tracker = Tracker {}, ended: List<Attempt> = [] }
+pub data Progress { tracker: Tracker, ended: List<Attempt> = [] }
 
 // The plain version, which handles what starts at each of the window's first `count` bytes, one
 // byte at a time. The bytes after those are only there to complete a marker or a timestamp.
-pub fn scan_bytes(markers: Markers, window: Window, count: Size, edit progress: Progress) {
+pub fn scan_bytes(markers: Markers, window: Window, count: Size, tracker: Tracker) -> Progress {
   require count <= window.text.size
 
+  var progress = Progress { tracker }
   for at in 0..count {
     if markers.longest_at(window.text, at) is some(index) {
       progress.see_marker(sighting_of(markers, index, window.offset + at))
@@ -21,19 +22,32 @@ pub fn scan_bytes(markers: Markers, window: Window, count: Size, edit progress: 
 
     if timestamps.time_at(window.text, at) is some(time) { progress.tracker.see_time(time) }
   }
+
+  progress
 }
 
 // The fast version, which jumps from marker to marker, and from "[" to "[" between them.
-pub fn scan_chunk(markers: Markers, window: Window, count: Size, edit progress: Progress) {
+pub fn scan_chunk(markers: Markers, window: Window, count: Size, tracker: Tracker) -> Progress {
   require count <= window.text.size
-  tested claim same as scan_bytes
+  claim same as scan_bytes
 
   text = window.text
-  var at: Size = 0, found = markers.find(text, 0)
+  var progress = Progress { tracker }, at: Size = 0, found = markers.find(text, 0)
   while at < count {
+    invariant at <= count and progress == scan_bytes.after(at).progress
+    invariant if found is some(marker) {
+      at <= marker.start and markers.is_longest_at(marker.index, text, marker.start)
+    }
+
+    invariant every i in at..(found?.start else text.size) { markers.has_none_at(text, i) }
+
     stop = min(found?.start else count, count)
     next = at + text[at..stop].find_or_end('[')
-    if next == count { return }
+
+    // The plain version finds nothing in the bytes that are jumped over.
+    prove every i in at..next + 1 { scan_bytes.after(i).progress == progress }
+
+    if next == count { break }
 
     if found is some(marker) and marker.start == next {
       progress.see_marker(sighting_of(markers, marker.index, window.offset + next))
@@ -43,6 +57,8 @@ pub fn scan_chunk(markers: Markers, window: Window, count: Size, edit progress: 
     if timestamps.time_at(text, next) is some(time) { progress.tracker.see_time(time) }
     at = next + 1
   }
+
+  progress
 }
 
 fn sighting_of(markers: Markers, index: Size, start: Size) -> Sighting {

@@ -16,8 +16,8 @@ fn example_markers() -> Markers {
 }
 
 fn attempts_in(capture: [u8]) -> List<Attempt> {
-  var progress = Progress {}
-  scan_bytes(example_markers(), Window { text: capture, offset: 0 }, capture.size, edit progress)
+  window = Window { text: capture, offset: 0 }
+  var progress = scan_bytes(example_markers(), window, capture.size, Tracker {})
   if progress.tracker.last_attempt(capture.size) is some(last) { progress.ended.push(last) }
   progress.ended
 }
@@ -95,8 +95,7 @@ test "a whole chunk gives what its single bytes do" (pieces: List<Piece>, left_o
   capture = pieces.map(piece => piece.text).join("")
   window = Window { text: capture, offset: 1000 }
   count = capture.size - Int(left_over) % (capture.size + 1)
-  var by_chunk = Progress {}, by_bytes = Progress {}
-  scan_chunk(example_markers(), window, count, edit by_chunk)
-  scan_bytes(example_markers(), window, count, edit by_bytes)
-  expect by_chunk == by_bytes
+  markers = example_markers()
+  expect scan_chunk(markers, window, count, Tracker {})
+    == scan_bytes(markers, window, count, Tracker {})
 }

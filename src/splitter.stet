@@ -2,7 +2,7 @@
 // the few bytes whose meaning depends on the next read.
 import ./attempts { Attempt, Tracker }
 import ./markers { Marker, Markers }
-import ./scan { Progress, Window }
+import ./scan { Window }
 import ./timestamps
 
 pub type Splitter {
@@ -24,8 +24,7 @@ pub fn Splitter.new(take markers: Markers) -> Splitter { Splitter { markers } }
 pub fn Splitter.push(edit self, chunk: [u8]) -> List<Attempt> {
   @held.extend(chunk)
   count = settled_size(@markers, @held)
-  var progress = Progress { tracker: @tracker }
-  scan.scan_chunk(@markers, Window { text: @held, offset: @scanned }, count, edit progress)
+  progress = scan.scan_chunk(@markers, Window { text: @held, offset: @scanned }, count, @tracker)
   @tracker = progress.tracker
   @scanned += count
   @held.remove_range(0, count)
@@ -34,8 +33,8 @@ pub fn Splitter.push(edit self, chunk: [u8]) -> List<Attempt> {
 
 // Ends the capture. No more bytes can come, so the held ones mean what they say now.
 pub fn Splitter.finish(self) -> Ending {
-  var progress = Progress { tracker: @tracker }
-  scan.scan_chunk(@markers, Window { text: @held, offset: @scanned }, @held.size, edit progress)
+  var progress =
+    scan.scan_chunk(@markers, Window { text: @held, offset: @scanned }, @held.size, @tracker)
   capture_size = @scanned + @held.size
   if progress.tracker.last_attempt(capture_size) is some(last) { progress.ended.push(last) }
   Ending { attempts: progress.ended, pending: @pending(), capture_size }

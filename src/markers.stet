@@ -101,9 +101,16 @@ pub fn Markers.find(self, text: [u8], from: Size) -> Found? {
   Found { start: found.start, index: found.index }
 }
 
-// Returns where the end of the text cuts this marker off: the first place from which the rest of
-// the text is only the beginning of the marker. Returns the text's size if there's no such place.
+// From `at` on, the text is the beginning of this marker, but not all of it.
+pub spec fn Marker.is_cut_off_at(self, text: [u8], at: Int) -> Bool {
+  0 <= at < text.size < at + @text.size and every i in at..text.size { text[i] == @text[i - at] }
+}
+
+// Returns the first place where the end of the text cuts this marker off, or else the text's size.
 pub fn Marker.cut_off_start(self, text: [u8]) -> Size {
+  claim result == text.size or @is_cut_off_at(text, result)
+  claim every at in 0..result { not @is_cut_off_at(text, at) }
+
   for at in max(text.size - @text.size + 1, 0)..text.size {
     if @text.bytes.starts_with(text[at..]) { return at }
   }

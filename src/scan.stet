@@ -3,6 +3,8 @@ import ./attempts { Attempt, Sighting, Tracker }
 import ./markers { Markers }
 import ./timestamps
 
+part proofs/scan
+
 // Part of a capture, which begins `offset` bytes into it.
 pub data Window { text: [u8], offset: Size } where offset + text.size <= Size.largest()
 
@@ -13,9 +15,13 @@ pub data Progress { tracker: Tracker, ended: List<Attempt> = [] }
 // byte at a time. The bytes after those are only there to complete a marker or a timestamp.
 pub fn scan_bytes(markers: Markers, window: Window, count: Size, tracker: Tracker) -> Progress {
   require count <= window.text.size
+  claim never panics
+  claim terminates
 
   var progress = Progress { tracker }
   for at in 0..count {
+    invariant progress.ended.size <= at
+
     if markers.longest_at(window.text, at) is some(index) {
       progress.see_marker(sighting_of(markers, index, window.offset + at))
     }
@@ -24,6 +30,28 @@ pub fn scan_bytes(markers: Markers, window: Window, count: Size, tracker: Tracke
   }
 
   progress
+}
+
+// The plain version, run from the start of a whole capture.
+pub fn scan_capture(markers: Markers, capture: [u8], count: Size) -> Progress {
+  require count <= capture.size
+
+  scan_bytes(markers, Window { text: capture, offset: 0 }, count, Tracker {})
+}
+
+// A whole capture's attempts, as the plain version finds them.
+pub spec fn attempts_of(markers: Markers, capture: [u8]) -> [Attempt] {
+  require capture.size <= Size.max_items()
+
+  progress = scan_capture(markers, capture, capture.size)
+  last = progress.tracker.last_attempt(capture.size) else return progress.ended
+  progress.ended + [last]
+}
+
+// No later byte can change what starts at `at`.
+pub spec fn is_settled(markers: Markers, text: [u8], at: Int) -> Bool {
+  not timestamps.is_cut_off_at(text, at)
+    and every marker in markers.list { not marker.is_cut_off_at(text, at) }
 }
 
 // The fast version, which jumps from marker to marker, and from "[" to "[" between them.

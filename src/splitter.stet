@@ -5,12 +5,30 @@ import ./markers { Marker, Markers }
 import ./scan { Window }
 import ./timestamps
 
+part proofs/splitter
+
 pub type Splitter {
   pub readonly markers: Markers,
   tracker: Tracker = Tracker {},
   scanned: Size = 0,    // This many bytes have been scanned,
   held: List<u8> = [],  // and these came after them.
+  pub readonly pushed: ProofOnly<List<u8>> = proof_only([]),
+  pub readonly returned: ProofOnly<List<Attempt>> = proof_only([]),
 }
+  claim @pushed.size == @scanned + @held.size and appears_at(@pushed, @held, @scanned)
+
+  // However the capture goes on, the splitter is where the plain scan of all of it would be.
+  claim every capture: [u8] {
+    if capture.size <= Size.max_items() and appears_at(capture, @pushed, 0) {
+      scan.scan_capture(@markers, capture, @scanned).tracker == @tracker
+        and scan.scan_capture(@markers, capture, @scanned).ended == @returned
+    }
+  }
+
+  // A marker that's cut off is all in the held bytes.
+  claim every marker in @markers.list {
+    every at in 0..@scanned { not marker.is_cut_off_at(@pushed, at) }
+  }
 
 // The capture ends, from `start` on, with only the beginning of this marker.
 pub data Pending { marker: Marker, start: Size }
@@ -18,13 +36,43 @@ pub data Pending { marker: Marker, start: Size }
 // What's left to report when the capture ends.
 pub data Ending { attempts: List<Attempt>, pending: List<Pending>, capture_size: Size }
 
-pub fn Splitter.new(take markers: Markers) -> Splitter { Splitter { markers } }
+pub fn Splitter.new(take markers: Markers) -> Splitter {
+  claim identical(result.markers, old markers)
+    and result.pushed.size == 0
+    and result.returned.size == 0
+
+  Splitter { markers }
+}
 
 // Takes the capture's next bytes, and returns the attempts that they end.
 pub fn Splitter.push(edit self, chunk: [u8]) -> List<Attempt> {
+  claim identical(@markers, old @markers)
+  claim @pushed == old @pushed + chunk and @returned == old @returned + result
+
   @held.extend(chunk)
+  @pushed = proof_only(@pushed + chunk)
   count = settled_size(@markers, @held)
-  progress = scan.scan_chunk(@markers, Window { text: @held, offset: @scanned }, count, @tracker)
+  window = Window { text: @held, offset: @scanned }
+  progress = scan.scan_chunk(@markers, window, count, @tracker)
+  prove every capture: [u8] {
+    if capture.size <= Size.max_items() and appears_at(capture, @pushed, 0) {
+      scan.scan_capture(@markers, capture, @scanned + count).tracker == progress.tracker
+        and scan.scan_capture(@markers, capture, @scanned + count).ended
+          == @returned + progress.ended
+    }
+  } by {
+    prove appears_at(capture, old @pushed, 0)
+    scan.window_continues(@markers, capture, window, count)
+  }
+
+  prove every marker in @markers.list {
+    every at in 0..@scanned + count { not marker.is_cut_off_at(@pushed, at) }
+  } by {
+    cut_off_in_suffix(marker, @pushed, @held, @scanned)
+    cut_off_in_prefix(marker, @pushed, old @pushed)
+  }
+
+  @returned = proof_only(@returned + progress.ended)
   @tracker = progress.tracker
   @scanned += count
   @held.remove_range(0, count)
@@ -33,17 +81,48 @@ pub fn Splitter.push(edit self, chunk: [u8]) -> List<Attempt> {
 
 // Ends the capture. No more bytes can come, so the held ones mean what they say now.
 pub fn Splitter.finish(self) -> Ending {
-  var progress =
-    scan.scan_chunk(@markers, Window { text: @held, offset: @scanned }, @held.size, @tracker)
+  // The answer depends on the bytes that were pushed, and not on how they were cut into chunks.
+  claim if @pushed.size <= Size.max_items() {
+    @returned + result.attempts == scan.attempts_of(@markers, @pushed)
+  }
+
+  claim result.capture_size == @pushed.size
+  claim are_pending(result.pending, @markers.list, @pushed)
+
+  window = Window { text: @held, offset: @scanned }
+  var progress = scan.scan_chunk(@markers, window, @held.size, @tracker)
+  proof if @pushed.size <= Size.max_items() {
+    scan.window_continues(@markers, @pushed, window, @held.size)
+  }
+
   capture_size = @scanned + @held.size
   if progress.tracker.last_attempt(capture_size) is some(last) { progress.ended.push(last) }
   Ending { attempts: progress.ended, pending: @pending(), capture_size }
 }
 
+// These are just the markers that the capture's end cuts off, each from as early as it's cut off.
+pub spec fn are_pending(pending: [Pending], markers: [Marker], capture: [u8]) -> Bool {
+  (every one in pending {
+    markers.has(one.marker) and one.marker.is_cut_off_at(capture, one.start)
+  })
+    and every marker in markers {
+      every at in 0..capture.size {
+        if marker.is_cut_off_at(capture, at) {
+          any one in pending { one.marker == marker and one.start <= at }
+        }
+      }
+    }
+}
+
 fn Splitter.pending(self) -> List<Pending> {
+  claim are_pending(result, @markers.list, @pushed)
+
   var pending = List<Pending>()
-  for marker in @markers.list {
+  for index, marker in @markers.list {
+    invariant are_pending(pending, @markers.list[..index], @pushed)
+
     start = marker.cut_off_start(@held)
+    proof cut_off_in_suffix(marker, @pushed, @held, @scanned)
     if start < @held.size { pending.push(Pending { marker, start: @scanned + start }) }
   }
 
@@ -52,6 +131,8 @@ fn Splitter.pending(self) -> List<Pending> {
 
 // Returns how many bytes come before the first marker or timestamp that the text's end cuts off.
 fn settled_size(markers: Markers, text: [u8]) -> Size {
+  claim result <= text.size and every at in 0..result { scan.is_settled(markers, text, at) }
+
   var size = timestamps.cut_off_start(text)
   for marker in markers.list { size = min(size, marker.cut_off_start(text)) }
   size

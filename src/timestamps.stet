@@ -38,9 +38,30 @@ fn parse_seconds(text: [u8]) -> Micros? {
 // What the last decimal is worth, in a timestamp with three of them, four of them and so on.
 const nanos_per_unit: [u32; 7] = [1_000_000, 100_000, 10_000, 1000, 100, 10, 1]
 
-// Returns where a timestamp starts that the end of the text may have cut off, or else the text's
-// size.
+// More bytes could still make a timestamp of what starts at `at`.
+pub spec fn is_cut_off_at(text: [u8], at: Int) -> Bool {
+  0 <= at < text.size < at + max_size
+    and text[at] == '['
+    and every i in at + 1..text.size { inner_bytes.has(text[i]) }
+}
+
+// A timestamp that isn't cut off in a piece of a capture reads the same there as in the whole.
+pub proof fn same_in_piece(capture: [u8], piece: [u8], offset: Size, at: Size) {
+  require capture.size <= Size.max_items(), appears_at(capture, piece, offset), at < piece.size
+  require offset + piece.size == capture.size or not is_cut_off_at(piece, at)
+  claim time_at(piece, at) == time_at(capture, offset + at)
+
+  if piece[at] == '[' {
+    spec close = inner_end(piece, at)
+    prove inner_end(capture, offset + at) == offset + close
+    prove piece[at + 1..close] == capture[offset + at + 1..offset + close]
+  }
+}
+
+// Returns the first place where the end of the text cuts a timestamp off, or else the text's size.
 pub fn cut_off_start(text: [u8]) -> Size {
+  claim result <= text.size and every at in 0..result { not is_cut_off_at(text, at) }
+
   for at in max(text.size - max_size + 1, 0)..text.size {
     if text[at] == '[' and inner_end(text, at) == text.size { return at }
   }

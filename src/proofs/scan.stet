@@ -1,0 +1,61 @@
+// Why scanning a capture a window at a time is the same as scanning all of it.
+part of scan
+
+proof fn same_marker_in_piece(
+  markers: Markers,
+  capture: [u8],
+  piece: [u8],
+  offset: Size,
+  at: Size,
+) {
+  require capture.size <= Size.max_items(), appears_at(capture, piece, offset), at < piece.size
+  require offset + piece.size == capture.size or is_settled(markers, piece, at)
+  claim markers.longest_at(piece, at) == markers.longest_at(capture, offset + at)
+
+  prove every index in 0..markers.list.size {
+    markers.is_at(index, piece, at) == markers.is_at(index, capture, offset + at)
+  }
+}
+
+// Scanning a window's settled bytes carries the scan of the whole capture on by as many bytes.
+pub proof fn window_continues(markers: Markers, capture: [u8], window: Window, count: Size) {
+  require capture.size <= Size.max_items(), appears_at(capture, window.text, window.offset)
+  require count <= window.text.size
+  require window.offset + window.text.size == capture.size
+    or every at in 0..count { is_settled(markers, window.text, at) }
+
+  spec before = scan_capture(markers, capture, window.offset)
+  spec step = scan_bytes(markers, window, count, before.tracker)
+  spec after = scan_capture(markers, capture, window.offset + count)
+  claim after.tracker == step.tracker and after.ended == before.ended + step.ended
+
+  spec whole = Window { text: capture, offset: 0 }
+  spec offset = window.offset
+  prove every i in 0..count {
+    markers.longest_at(window.text, i) == markers.longest_at(capture, offset + i)
+  } by {
+    same_marker_in_piece(markers, capture, window.text, offset, i)
+  }
+
+  prove every i in 0..count {
+    timestamps.time_at(window.text, i) == timestamps.time_at(capture, offset + i)
+  } by {
+    timestamps.same_in_piece(capture, window.text, offset, i)
+  }
+
+  prove every i in 0..offset + 1 {
+    scan_bytes.given(markers, whole, offset + count, Tracker {}).after(i).progress
+      == scan_bytes.given(markers, whole, offset, Tracker {}).after(i).progress
+  }
+
+  prove scan_bytes.given(markers, whole, offset + count, Tracker {}).after(offset).progress
+    == before
+  prove every i in 0..count + 1 {
+    scan_bytes.given(markers, whole, offset + count, Tracker {}).after(offset + i).progress.tracker
+        == scan_bytes.given(markers, window, count, before.tracker).after(i).progress.tracker
+      and scan_bytes.given(markers, whole, offset + count, Tracker {})
+          .after(offset + i).progress.ended
+        == before.ended
+          + scan_bytes.given(markers, window, count, before.tracker).after(i).progress.ended
+  }
+}

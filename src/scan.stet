@@ -90,7 +90,8 @@ pub fn scan_chunk(markers: Markers, window: Window, count: Size, tracker: Tracke
 }
 
 fn sighting_of(markers: Markers, index: Size, start: Size) -> Sighting {
-  require index < markers.list.size
+  require index < markers.list.size, start + markers.list[index].text.size <= Size.largest()
+  claim never panics
 
   marker = markers.list[index]
   Sighting { marker: index, kind: marker.kind, start, end: start + marker.text.size }

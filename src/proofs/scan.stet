@@ -59,3 +59,38 @@ pub proof fn window_continues(markers: Markers, capture: [u8], window: Window, c
           + scan_bytes.given(markers, window, count, before.tracker).after(i).progress.ended
   }
 }
+
+// What the plain scan does with the byte at `at`, apart from any timestamp there.
+pub proof fn one_more_byte(markers: Markers, capture: [u8], at: Size) {
+  require at < capture.size <= Size.max_items()
+
+  spec before = scan_capture(markers, capture, at)
+  spec after = scan_capture(markers, capture, at + 1)
+  claim if markers.longest_at(capture, at) is some(index) {
+    spec sighting = sighting_of(markers, index, at)
+    differ_only_in_times(after.tracker, before.tracker.after_marker(sighting))
+      and after.ended
+        == if before.tracker.ended_by(sighting) is some(attempt) {
+          before.ended + [attempt]
+        } else {
+          before.ended
+        }
+  } else {
+    differ_only_in_times(after.tracker, before.tracker) and after.ended == before.ended
+  }
+
+  spec whole = Window { text: capture, offset: 0 }
+  prove every i in 0..at + 1 {
+    scan_bytes.given(markers, whole, at + 1, Tracker {}).after(i).progress
+      == scan_bytes.given(markers, whole, at, Tracker {}).after(i).progress
+  }
+}
+
+pub spec fn differ_only_in_times(a: Tracker, b: Tracker) -> Bool {
+  a.markers_end == b.markers_end and match (a.boot, b.boot) {
+    (some(x), some(y)) =>
+      x.banner == y.banner and x.panic == y.panic and x.hang == y.hang and x.ready == y.ready
+    (none, none) => true
+    else => false
+  }
+}

@@ -1,0 +1,123 @@
+// The rules in NOTES.md, stated in terms of a capture's bytes. They're proved of the plain scan,
+// and `Splitter.finish` claims that any way of reading the capture gives that scan's attempts.
+import ./attempts { Attempt, Boot, Sighting }
+import ./markers { Kind, Markers }
+import ./scan
+
+part proofs/rules
+
+// A marker that starts before `start` reaches as far as `end`.
+spec fn is_enclosed(markers: Markers, capture: [u8], start: Int, end: Int) -> Bool {
+  any at in 0..start {
+    any index in 0..markers.list.size {
+      markers.is_at(index, capture, at) and end <= at + markers.list[index].text.size
+    }
+  }
+}
+
+// All of this marker is at `at`, and not as a part of a longer marker.
+spec fn counts_at(markers: Markers, capture: [u8], index: Int, at: Int) -> Bool {
+  markers.is_longest_at(index, capture, at)
+    and not is_enclosed(markers, capture, at, at + markers.list[index].text.size)
+}
+
+// No marker of this kind counts anywhere in `from..to`.
+spec fn has_none(markers: Markers, capture: [u8], kind: Kind, from: Int, to: Int) -> Bool {
+  every at in from..to {
+    every index in 0..markers.list.size {
+      if counts_at(markers, capture, index, at) { markers.list[index].kind != kind }
+    }
+  }
+}
+
+spec fn is_real(markers: Markers, capture: [u8], kind: Kind, sighting: Sighting) -> Bool {
+  counts_at(markers, capture, sighting.marker, sighting.start)
+    and markers.list[sighting.marker].kind == kind
+    and sighting.end == sighting.start + markers.list[sighting.marker].text.size
+}
+
+// `found` is the first marker of this kind in `from..to`, or none if there isn't one.
+spec fn is_first(
+  markers: Markers,
+  capture: [u8],
+  kind: Kind,
+  found: Sighting?,
+  from: Int,
+  to: Int,
+) -> Bool {
+  sighting = found else return has_none(markers, capture, kind, from, to)
+  from <= sighting.start < to
+    and is_real(markers, capture, kind, sighting)
+    and has_none(markers, capture, kind, from, sighting.start)
+}
+
+// A boot that runs up to `end` begins with a banner and has no other, and has its first panic,
+// hang and ready strings.
+spec fn is_right(markers: Markers, capture: [u8], boot: Boot, end: Int) -> Bool {
+  start = boot.banner.start
+  start < boot.banner.end
+    and is_real(markers, capture, :banner, boot.banner)
+    and has_none(markers, capture, :banner, boot.banner.end, end)
+    and is_first(markers, capture, :panic, boot.panic, start, end)
+    and is_first(markers, capture, :hang, boot.hang, start, end)
+    and is_first(markers, capture, :ready, boot.ready, start, end)
+}
+
+// Every byte from the first banner on is in exactly one attempt.
+pub proof fn ranges_tile_the_capture(markers: Markers, capture: [u8]) {
+  require capture.size <= Size.max_items()
+
+  spec all = scan.attempts_of(markers, capture)
+  claim has_none(markers, capture, :banner, 0, all.first()?.boot.banner.start else capture.size)
+  claim every i in 0..all.size {
+    all[i].boot.banner.start < all[i].boot.banner.end <= all[i].end
+      and all[i].end == (all.get(i + 1)?.boot.banner.start else capture.size)
+      and all[i].is_last == (i == all.size - 1)
+  }
+
+  scan_is_right(markers, capture, capture.size)
+}
+
+// No boot is missed or made up, and only whole markers are ever matched.
+pub proof fn attempts_match_the_capture(markers: Markers, capture: [u8]) {
+  require capture.size <= Size.max_items()
+  claim every attempt in scan.attempts_of(markers, capture) {
+    is_right(markers, capture, attempt.boot, attempt.end)
+  }
+
+  scan_is_right(markers, capture, capture.size)
+}
+
+// A panic or a ready string decides the outcome if none of the other kind came before it.
+pub proof fn first_string_decides(
+  markers: Markers,
+  capture: [u8],
+  attempt: Attempt,
+  index: Int,
+  at: Int,
+) {
+  require capture.size <= Size.max_items(), scan.attempts_of(markers, capture).has(attempt)
+  require attempt.start() <= at < attempt.end, counts_at(markers, capture, index, at)
+
+  spec kind = markers.list[index].kind
+  claim if kind is :panic and has_none(markers, capture, :ready, attempt.start(), at) {
+    attempt.outcome() is :panicked
+  }
+
+  claim if kind is :ready and has_none(markers, capture, :panic, attempt.start(), at) {
+    attempt.outcome() is :ready
+  }
+
+  attempts_match_the_capture(markers, capture)
+}
+
+// An attempt with neither was reset, unless it's the one that the capture ends in.
+pub proof fn neither_means_reset_or_running(markers: Markers, capture: [u8], attempt: Attempt) {
+  require capture.size <= Size.max_items(), scan.attempts_of(markers, capture).has(attempt)
+  require has_none(markers, capture, :panic, attempt.start(), attempt.end)
+  require has_none(markers, capture, :ready, attempt.start(), attempt.end)
+  claim attempt.outcome() == if attempt.end == capture.size { :running } else { :reset }
+
+  attempts_match_the_capture(markers, capture)
+  ranges_tile_the_capture(markers, capture)
+}

@@ -1,6 +1,8 @@
 // bootsplit --banner TEXT [--panic TEXT] [--hang TEXT] [--ready TEXT] [--follow] [FILE]
 //
 // Reads a serial console capture, and prints a row for each boot attempt as it ends.
+must only panic explicitly
+
 import cli
 import io
 import sockets

@@ -41,8 +41,13 @@ pub spec fn Markers.is_longest_at(self, index: Int, text: [u8], at: Int) -> Bool
 
 // A marker that's given twice counts once.
 pub fn Markers.new(given: [Marker]) -> Markers {
-  claim if succeeds { every marker in given { result.list.has(marker) } }
-  claim if succeeds { every marker in result.list { given.has(marker) } }
+  claim if succeeds {
+    every marker in given { result.list.has(marker) }
+  }
+
+  claim if succeeds {
+    every marker in result.list { given.has(marker) }
+  }
 
   var list = List<Marker>()
   for marker in given {

@@ -10,7 +10,7 @@ const heading = "ATTEMPT       START         END       ELAPSED  OUTCOME         
 pub type Report {
   labels: List<Text>,  // This has each marker as it's printed.
   attempts: Size = 0,
-  by_outcome: List<Size> = List.filled(Outcome.all.size, 0),
+  by_outcome: [Size; 4] = [0; 4],
   hangs: Size = 0,
 }
 
@@ -46,12 +46,16 @@ fn Report.add_row(self, attempt: Attempt, edit out: Text) {
   add_column("{attempt.start()}", 10, edit out)
   add_column("{attempt.end}", 10, edit out)
   add_column(elapsed, 12, edit out)
-  out.add("{attempt.outcome().label.pad_end(18)}  {@labels[attempt.boot.banner.marker]}")
+  out.add("{attempt.outcome().label.pad_end(18)}  {@label_of(attempt.boot.banner)}")
   for sighting in strings_in_order(attempt) {
-    out.add(", {@labels[sighting.marker]} at {sighting.start}")
+    out.add(", {@label_of(sighting)} at {sighting.start}")
   }
 
   out.add("\n")
+}
+
+fn Report.label_of(self, sighting: Sighting) -> Str {
+  @labels.get(sighting.marker) else panic("the report and the splitter have the same markers")
 }
 
 fn add_column(cell: Str, width: Size, edit out: Text) { out.add("{cell.pad_start(width)}  ") }

@@ -15,7 +15,8 @@ pub type Splitter {
   pub readonly pushed: ProofOnly<List<u8>> = proof_only([]),
   pub readonly returned: ProofOnly<List<Attempt>> = proof_only([]),
 }
-  claim @pushed.size == @scanned + @held.size and appears_at(@pushed, @held, @scanned)
+  claim @pushed.size == @scanned + @held.size <= Size.largest()
+  claim appears_at(@pushed, @held, @scanned)
 
   // However the capture goes on, the splitter is where the plain scan of all of it would be.
   claim every capture: [u8] {
@@ -49,6 +50,7 @@ pub fn Splitter.push(edit self, chunk: [u8]) -> List<Attempt> {
   claim identical(@markers, old @markers)
   claim @pushed == old @pushed + chunk and @returned == old @returned + result
 
+  if @scanned + @held.size + chunk.size > Size.largest() { panic("a capture is under 64 PiB") }
   @held.extend(chunk)
   @pushed = proof_only(@pushed + chunk)
   count = settled_size(@markers, @held)

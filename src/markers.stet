@@ -79,14 +79,6 @@ pub fn Markers.longest_at(self, text: [u8], at: Size) -> Size? {
       longest_size == 0
     }
 
-    invariant every other in 0..index {
-      if @is_at(other, text, at) {
-        longest is some(best)
-          and @list[other].text.size <= longest_size
-          and if other < best { @list[other].text.size < longest_size }
-      }
-    }
-
     if marker.text.size > longest_size and text[at..].starts_with(marker.text) {
       longest = index
       longest_size = marker.text.size

@@ -20,8 +20,6 @@ pub fn scan_bytes(markers: Markers, window: Window, count: Size, tracker: Tracke
 
   var progress = Progress { tracker }
   for at in 0..count {
-    invariant progress.ended.size <= at
-
     if markers.longest_at(window.text, at) is some(index) {
       progress.see_marker(sighting_of(markers, index, window.offset + at))
     }

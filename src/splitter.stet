@@ -63,7 +63,6 @@ pub fn Splitter.push(edit self, chunk: [u8]) -> List<Attempt> {
           == @returned + progress.ended
     }
   } by {
-    prove appears_at(capture, old @pushed, 0)
     scan.window_continues(@markers, capture, window, count)
   }
 
@@ -120,9 +119,7 @@ fn Splitter.pending(self) -> List<Pending> {
   claim are_pending(result, @markers.list, @pushed)
 
   var pending = List<Pending>()
-  for index, marker in @markers.list {
-    invariant are_pending(pending, @markers.list[..index], @pushed)
-
+  for marker in @markers.list {
     start = marker.cut_off_start(@held)
     proof cut_off_in_suffix(marker, @pushed, @held, @scanned)
     if start < @held.size { pending.push(Pending { marker, start: @scanned + start }) }

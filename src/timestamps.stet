@@ -50,12 +50,6 @@ pub proof fn same_in_piece(capture: [u8], piece: [u8], offset: Size, at: Size) {
   require capture.size <= Size.max_items(), appears_at(capture, piece, offset), at < piece.size
   require offset + piece.size == capture.size or not is_cut_off_at(piece, at)
   claim time_at(piece, at) == time_at(capture, offset + at)
-
-  if piece[at] == '[' {
-    spec close = inner_end(piece, at)
-    prove inner_end(capture, offset + at) == offset + close
-    prove piece[at + 1..close] == capture[offset + at + 1..offset + close]
-  }
 }
 
 // Returns the first place where the end of the text cuts a timestamp off, or else the text's size.

@@ -56,21 +56,9 @@ pub fn Splitter.push(edit self, chunk: [u8]) -> List<Attempt> {
   count = settled_size(@markers, @held)
   window = Window { text: @held, offset: @scanned }
   progress = scan.scan_chunk(@markers, window, count, @tracker)
-  prove every capture: [u8] {
-    if capture.size <= Size.max_items() and appears_at(capture, @pushed, 0) {
-      scan.scan_capture(@markers, capture, @scanned + count).tracker == progress.tracker
-        and scan.scan_capture(@markers, capture, @scanned + count).ended
-          == @returned + progress.ended
-    }
-  } by {
-    scan.window_continues(@markers, capture, window, count)
-  }
-
-  prove every marker in @markers.list {
-    every at in 0..@scanned + count { not marker.is_cut_off_at(@pushed, at) }
-  } by {
-    cut_off_in_suffix(marker, @pushed, @held, @scanned)
-    cut_off_in_prefix(marker, @pushed, old @pushed)
+  proof {
+    scan_goes_on(@markers, @pushed, window, count)
+    nothing_settled_is_cut_off(@markers, old @pushed, @pushed, window, count)
   }
 
   @returned = proof_only(@returned + progress.ended)

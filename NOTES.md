@@ -17,3 +17,27 @@
 4. An attempt with both a panic string and a ready string is classed by whichever came first.
 5. No boot is missed or made up: attempts begin at the listed banners, and nowhere else.
 6. No line noise in a capture can crash the tool.
+
+## Other rules
+- A marker that lies wholly inside a longer one in the capture doesn't count. So with the panic
+  string `not ready`, that text isn't also `ready`, and the prompt `U-Boot> ` as a ready string
+  isn't also the banner `U-Boot`.
+- Markers that only partly overlap both count, except that a banner that overlaps the one that
+  began the attempt doesn't begin another.
+- A string or a timestamp belongs to the attempt that its first byte is in. Those before the first
+  banner are ignored. A timestamp that comes before a banner on its line is in the earlier attempt.
+- The last attempt is "ready" or "panicked" if it showed such a string, and only otherwise "still
+  running", even in a finished file.
+- Every marker whose beginning the capture ends with is pending, even for one byte. The bytes of a
+  pending banner stay in the last attempt.
+- A whole marker at the capture's end counts, even if it may be part of a longer one that's pending.
+- An empty marker is refused, and so is one text given as two kinds. A repeated one counts once.
+- A timestamp may be anywhere in a line. It's `[`, any spaces, 1 to 12 digits, a point, 3 to 9
+  decimals and `]`, in at most 32 bytes. Decimals past the sixth are dropped.
+- An attempt with no timestamp has `-` for its elapsed time, and one with a single timestamp has 0.
+- `--follow` looks for new bytes five times a second, and stays with the file if it's renamed. At
+  SIGINT, SIGTERM or SIGHUP it reads what's left, finishes the table and exits with 0. If it finds
+  the file shorter than what it has read, it finishes the table and exits with 2. On a pipe or a
+  device it changes nothing.
+- When any other run gets one of those signals, it finishes the table for the bytes so far, says
+  that it was interrupted, and ends by that signal. A read error finishes the table too.

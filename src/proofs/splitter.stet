@@ -8,13 +8,6 @@ proof fn cut_off_in_suffix(marker: Marker, capture: [u8], suffix: [u8], offset: 
   }
 }
 
-proof fn cut_off_in_prefix(marker: Marker, capture: [u8], prefix: [u8]) {
-  require appears_at(capture, prefix, 0)
-  claim every at in 0..prefix.size {
-    if marker.is_cut_off_at(capture, at) { marker.is_cut_off_at(prefix, at) }
-  }
-}
-
 // The window is the end of what has been pushed, and its first `count` bytes are settled.
 spec fn is_settled_up_to(markers: Markers, pushed: [u8], window: Window, count: Int) -> Bool {
   appears_at(pushed, window.text, window.offset)
@@ -52,8 +45,5 @@ proof fn nothing_settled_is_cut_off(
 
   claim every marker in markers.list {
     every at in 0..window.offset + count { not marker.is_cut_off_at(pushed, at) }
-  } by {
-    cut_off_in_suffix(marker, pushed, window.text, window.offset)
-    cut_off_in_prefix(marker, pushed, earlier)
   }
 }

@@ -43,7 +43,7 @@ capture. NOTES.md has the finer rules, such as what happens when markers overlap
 These hold for any markers, and any capture of up to 256 TiB. They rely on the claims of
 extra/multi_search. Here a marker that's only a part of a longer one in the capture doesn't count.
 - The attempts begin at the first banner, are contiguous, never overlap, and end with the capture.
-  Each begins with a banner, and no other banner starts between that one's end and its own.
+  Each begins with a banner, and no other banner starts in the rest of it.
 - The attempts, with their outcomes and times, are the same however the capture is split into
   reads. They're the ones that a plain scan of the whole capture finds, a byte at a time.
 - Only whole markers are matched. The pending markers are just those that the capture's end cuts off.

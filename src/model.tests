@@ -4,8 +4,16 @@ import ./markers { Kind, Marker }
 
 data Occurrence { kind: Kind, start: Int, end: Int }
 
-// An attempt, with where its first string of each kind is.
-pub data Row { start: Int, end: Int, outcome: Text, panic: Int?, hang: Int?, ready: Int? }
+// An attempt, with its elapsed microseconds and where its first string of each kind is.
+pub data Row {
+  start: Int,
+  end: Int,
+  elapsed: Int?,
+  outcome: Text,
+  panic: Int?,
+  hang: Int?,
+  ready: Int?,
+}
 
 // Returns every occurrence of a marker that isn't inside a longer one, in order.
 fn occurrences(markers: [Marker], capture: [u8]) -> List<Occurrence> {
@@ -20,6 +28,29 @@ fn occurrences(markers: [Marker], capture: [u8]) -> List<Occurrence> {
   }
 
   all.filter(a => not all.any(b => b != a and b.start <= a.start and a.end <= b.end))
+}
+
+// Returns the microseconds in the timestamp that the text begins with, if it begins with one.
+pub fn leading_time(text: [u8]) -> Int? {
+  (inside, some(_)) = (try text.first_items(32).strip_prefix("[")).cut(']') else return none
+  var whole = "", decimals = "", has_point = false
+  for byte in inside {
+    match byte {
+      ' ' if whole.is_empty() and not has_point => {}
+      '.' if not has_point => has_point = true
+      '0'..='9' => if has_point { decimals.push(byte) } else { whole.push(byte) }
+      else => return none
+    }
+  }
+
+  if not 1 <= whole.size <= 12 or not 3 <= decimals.size <= 9 { return none }
+  "{whole}{decimals.pad_end(6, '0').first_bytes(6)}".to_int()
+}
+
+// A timestamp belongs to the range that its first byte is in.
+fn elapsed(capture: [u8], start: Int, end: Int) -> Int? {
+  times = List.filled_by(end - start, i => leading_time(capture[start + i..])).filter_map(t => t)
+  (try times.max()) - (try times.first())
 }
 
 pub fn rows(markers: [Marker], capture: [u8]) -> List<Row> {
@@ -43,6 +74,7 @@ pub fn rows(markers: [Marker], capture: [u8]) -> List<Row> {
     Row {
       start,
       end,
+      elapsed: elapsed(capture, start, end),
       outcome,
       panic: inside.first_where(found => found.kind is :panic)?.start,
       hang: inside.first_where(found => found.kind is :hang)?.start,
@@ -51,9 +83,18 @@ pub fn rows(markers: [Marker], capture: [u8]) -> List<Row> {
   })
 }
 
-// Returns the markers whose beginning, but not the whole, is how the capture ends.
-pub fn pending(markers: [Marker], capture: [u8]) -> List<Marker> {
-  markers.filter(marker => {
-    any size in 1..marker.text.size { capture.ends_with(marker.text.bytes[..size]) }
-  })
+// Returns the markers whose beginning, but not the whole, is how the capture ends, each with the
+// size of the longest such beginning.
+pub fn pending(markers: [Marker], capture: [u8]) -> List<(Marker, Int)> {
+  var all = List<(Marker, Int)>()
+  for marker in markers {
+    for size in reverse 1..marker.text.size {
+      if capture.ends_with(marker.text.bytes[..size]) {
+        all.push((marker, size))
+        break
+      }
+    }
+  }
+
+  all
 }

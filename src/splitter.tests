@@ -1,6 +1,6 @@
 import sim
-import ./markers { Kind }
 import ./model
+import ./samples
 
 fn example_markers() -> List<Marker> {
   [
@@ -65,15 +65,11 @@ test "a long line isn't held back" {
   }
 }
 
-// A few letters make markers that overlap, nest and begin with a timestamp's bytes.
-fn any_word(size: Int) -> Text {
-  List.filled_by(size, _ => sim.one_of(["a", "b", "["])).join("")
-}
-
 fn as_row(attempt: Attempt) -> model.Row {
   model.Row {
     start: attempt.start(),
     end: attempt.end,
+    elapsed: attempt.elapsed().map(micros => Int(micros)),
     outcome: attempt.outcome().label,
     panic: attempt.boot.panic?.start,
     hang: attempt.boot.hang?.start,
@@ -82,18 +78,13 @@ fn as_row(attempt: Attempt) -> model.Row {
 }
 
 test "any markers and any reads give the model's answer" (size: u8) {
-  var markers = List<Marker>()
-  for kind in [Kind.banner, :banner, :panic, :hang, :ready] {
-    text = any_word(1 + Sim.below(4))
-    if not markers.any(marker => marker.text == text) { markers.push(Marker { kind, text }) }
-  }
-
-  capture =
-    List.filled_by(size % 40, i => sim.one_of([any_word(3), "[{i}.000]", "1.000]"])).join("")
+  markers = samples.any_markers()
+  capture = samples.any_capture(size % 40)
   trace((markers, capture))
   whole = split(markers, [capture.bytes])
   expect whole.attempts.map(as_row) == model.rows(markers, capture)
-  expect whole.pending.map(pending => pending.marker) == model.pending(markers, capture)
+  expect whole.pending.map(pending => (pending.marker, capture.size - pending.start))
+    == model.pending(markers, capture)
   expect split(markers, capture.bytes.chunks(1).list()) == whole
   expect split(markers, capture.bytes.chunks(2 + Sim.below(9)).list()) == whole
 }

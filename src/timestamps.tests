@@ -1,3 +1,6 @@
+import ./model
+import ./samples
+
 test "timestamps are read to the microsecond" {
   expect time_at("[    0.000000] Linux", 0) == 0
   expect time_at("login: [   12.345678] Oops", 7) == 12_345_678
@@ -36,6 +39,12 @@ test "what the kernel prints is read back" (seconds: u32, micros: u32) {
   fraction = Int(micros) % 1_000_000
   text = "[{"{seconds}".pad_start(5)}.{fraction.zero_pad(6)}]"
   expect time_at(text, 0) == Int(seconds) * 1_000_000 + fraction
+}
+
+test "text near the format's limits is read as the model reads it" (at: u8) {
+  text = "{"x".repeat(at)}{samples.any_stamp()}"
+  trace(text)
+  expect time_at(text, at) == model.leading_time(text.bytes[at..])
 }
 
 test "a timestamp is cut off until its bracket closes, or it turns out not to be one" {

@@ -1,6 +1,10 @@
 // These tests run the real main on a simulated machine.
+import shlex
+import sim
 import tasks
 import server/scenarios { becomes_true, CommandResult, run_command, start_command, write_file }
+import ./model
+import ./samples
 
 const marker_options = "-b U-Boot -p Oops --hang lockup -r login:"
 
@@ -37,6 +41,11 @@ fn with_tool(scene: fn()) {
 
 fn refusal(message: Str) -> CommandResult {
   CommandResult { exit_code: 2, stderr: "bootsplit: {message}\n" }
+}
+
+fn result_of(process: scenarios.HostProcess) -> CommandResult {
+  exit_code = process.wait_for_exit(1m) else panic("the tool should have ended")
+  CommandResult { exit_code, stdout: process.stdout(), stderr: process.stderr() }
 }
 
 test "a capture is read from a file or from standard input" with scenarios {
@@ -133,5 +142,77 @@ test "only a file can be followed" with scenarios {
     result = run_command(each("-b x --follow", "-b x --follow -"))
     expect result.exit_code == 2 and result.stderr.contains("--follow needs a FILE")
     expect run_command("-b x --follow logs") == refusal(`"logs": it's a folder`)
+  })
+}
+
+// Spells the markers as options, by long and short names. The kinds are mixed together, with each
+// kind's markers still in order, and some are then given again.
+fn any_options_for(markers: [Marker]) -> Text {
+  var left = copy markers, given = List<Marker>()
+  while not left.is_empty() {
+    kind = sim.one_of(left).kind
+    given.push(left.remove(left.find_where(marker => marker.kind == kind) else panic("it's there")))
+    if Sim.below(4) == 0 { given.push(sim.one_of(given)) }
+  }
+
+  given
+    .map(marker => {
+      name = match marker.kind {
+        :banner => sim.one_of(["-b ", "--banner ", "--banner="])
+        :panic => sim.one_of(["-p ", "--panic ", "--panic="])
+        :hang => sim.one_of(["--hang ", "--hang="])
+        :ready => sim.one_of(["-r ", "--ready ", "--ready="])
+      }
+
+      "{name}{shlex.join([marker.text])}"
+    })
+    .join(" ")
+}
+
+type Source = file | standard_input | slow_pipe | growing_file
+
+// Runs the tool to its end. The last two sources deliver the capture a few bytes at a time.
+fn run_on(source: Source, options: Str, capture: [u8]) -> CommandResult {
+  step = 1 + Sim.below(20)
+  match source {
+    :file => {
+      write_file("any.log", capture)
+      run_command("{options} any.log")
+    }
+    :standard_input => run_command(options, input: capture)
+    :slow_pipe => {
+      process = start_command(options)
+      for chunk in capture.chunks(step) {
+        process.type_bytes(chunk)
+        _ = tasks.sleep(10ms)
+      }
+
+      process.close_input()
+      result_of(process)
+    }
+    :growing_file => {
+      write_file("any.log", "")
+      process = start_command("{options} -f any.log")
+      for size in 0..=capture.size by step {
+        write_file("any.log", capture[..size])
+        _ = tasks.sleep(250ms)
+      }
+
+      write_file("any.log", capture)
+      process.signal(sim.one_of([:int, :term, :hup]))
+      result_of(process)
+    }
+  }
+}
+
+test "any options and any capture print the model's table" (source: Source, size: u8)
+    with scenarios {
+  with_tool(() => {
+    markers = samples.any_markers()
+    options = any_options_for(markers)
+    capture = samples.any_capture(size % 30)
+    trace((options, capture))
+    expect run_on(source, options, capture)
+      == CommandResult { stdout: model.output(markers, capture) }
   })
 }

@@ -1,19 +1,11 @@
 // A slow model of the rules, which looks at the whole capture at once and shares no code with the
-// splitter.
-import ./markers { Kind, Marker }
+// splitter or the report.
+import ./markers { Marker }
 
-data Occurrence { kind: Kind, start: Int, end: Int }
+pub data Occurrence { marker: Marker, start: Int, end: Int }
 
-// An attempt, with its elapsed microseconds and where its first string of each kind is.
-pub data Row {
-  start: Int,
-  end: Int,
-  elapsed: Int?,
-  outcome: Text,
-  panic: Int?,
-  hang: Int?,
-  ready: Int?,
-}
+// An attempt, with its elapsed microseconds, its banner and its first string of each other kind.
+pub data Row { start: Int, end: Int, elapsed: Int?, outcome: Text, seen: List<Occurrence> }
 
 // Returns every occurrence of a marker that isn't inside a longer one, in order.
 fn occurrences(markers: [Marker], capture: [u8]) -> List<Occurrence> {
@@ -22,7 +14,7 @@ fn occurrences(markers: [Marker], capture: [u8]) -> List<Occurrence> {
     for marker in markers {
       end = start + marker.text.size
       if end <= capture.size and capture[start..end] == marker.text.bytes {
-        all.push(Occurrence { kind: marker.kind, start, end })
+        all.push(Occurrence { marker, start, end })
       }
     }
   }
@@ -57,7 +49,7 @@ pub fn rows(markers: [Marker], capture: [u8]) -> List<Row> {
   all = occurrences(markers, capture)
   var banners = List<Occurrence>()
   for found in all {
-    if found.kind is :banner and banners.all(earlier => earlier.end <= found.start) {
+    if found.marker.kind is :banner and banners.all(earlier => earlier.end <= found.start) {
       banners.push(found)
     }
   }
@@ -66,20 +58,16 @@ pub fn rows(markers: [Marker], capture: [u8]) -> List<Row> {
     start = banners[i].start
     end = banners.get(i + 1)?.start else capture.size
     inside = all.filter(found => start <= found.start < end)
-    outcome = match inside.first_where(found => found.kind is :panic | :ready) {
-      some(found) => if found.kind is :panic { "panicked" } else { "ready" }
+    outcome = match inside.first_where(found => found.marker.kind is :panic | :ready) {
+      some(found) => if found.marker.kind is :panic { "panicked" } else { "ready" }
       none => if i + 1 < banners.size { "reset before ready" } else { "still running" }
     }
 
-    Row {
-      start,
-      end,
-      elapsed: elapsed(capture, start, end),
-      outcome,
-      panic: inside.first_where(found => found.kind is :panic)?.start,
-      hang: inside.first_where(found => found.kind is :hang)?.start,
-      ready: inside.first_where(found => found.kind is :ready)?.start,
-    }
+    seen = inside.filter(found => {
+      inside.first_where(other => other.marker.kind == found.marker.kind) == found
+    })
+
+    Row { start, end, elapsed: elapsed(capture, start, end), outcome, seen }
   })
 }
 
@@ -97,4 +85,53 @@ pub fn pending(markers: [Marker], capture: [u8]) -> List<(Marker, Int)> {
   }
 
   all
+}
+
+// This leaves out escapes, so it only suits plain text.
+fn label(marker: Marker) -> Text { "{marker.kind.name} \"{marker.text}\"" }
+
+fn line(number: Str, start: Str, end: Str, time: Str, outcome: Str, seen: Str) -> Text {
+  numbers = "{number.pad_start(7)}  {start.pad_start(10)}  {end.pad_start(10)}"
+  "{numbers}  {time.pad_start(12)}  {outcome.pad_end(18)}  {seen}\n"
+}
+
+fn row_line(number: Int, row: Row) -> Text {
+  var time = "-"
+  if row.elapsed is some(micros) {
+    digits = micros.zero_pad(7)
+    time = "{digits.first_bytes(digits.size - 6)}.{digits.last_bytes(6)}s"
+  }
+
+  strings = row.seen[1..].map(found => ", {label(found.marker)} at {found.start}")
+  seen = label(row.seen[0].marker) + strings.join("")
+  line("{number}", "{row.start}", "{row.end}", time, row.outcome, seen)
+}
+
+fn totals(all: [Row]) -> Text {
+  if all.is_empty() { return "no banner was found" }
+  counts = ["ready", "panicked", "reset before ready", "still running"].map(outcome => {
+    "{all.count(row => row.outcome == outcome).with_commas()} {outcome}"
+  })
+
+  hangs = all.count(row => row.seen.any(found => found.marker.kind is :hang))
+  counts.join(", ") + if hangs > 0 { " ({hangs.with_commas()} with a hang string)" } else { "" }
+}
+
+// Returns all that the program should print for this capture.
+pub fn output(markers: [Marker], capture: [u8]) -> Text {
+  all = rows(markers, capture)
+  var out = ""
+  if not all.is_empty() {
+    out.add(line("ATTEMPT", "START", "END", "ELAPSED", "OUTCOME", "SEEN"))
+    for i, row in all { out.add(row_line(i + 1, row)) }
+    out.add("\n")
+  }
+
+  out.add("{all.size.with_noun("attempt")} in {capture.size.with_noun("byte")}: {totals(all)}\n")
+  for (marker, size) in pending(markers, capture) {
+    out.add("pending: {label(marker)} at {capture.size - size}, ")
+    out.add("cut off after {size} of its {marker.text.size} bytes\n")
+  }
+
+  out
 }

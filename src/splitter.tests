@@ -65,15 +65,19 @@ test "a long line isn't held back" {
   }
 }
 
-fn as_row(attempt: Attempt) -> model.Row {
+fn as_row(markers: [Marker], attempt: Attempt) -> model.Row {
+  boot = attempt.boot
+  seen = [some(boot.banner), boot.panic, boot.hang, boot.ready].filter_map(
+    found => found.map(one => {
+      model.Occurrence { marker: markers[one.marker], start: one.start, end: one.end }
+    })
+  )
   model.Row {
     start: attempt.start(),
     end: attempt.end,
     elapsed: attempt.elapsed().map(micros => Int(micros)),
     outcome: attempt.outcome().label,
-    panic: attempt.boot.panic?.start,
-    hang: attempt.boot.hang?.start,
-    ready: attempt.boot.ready?.start,
+    seen: seen.sorted_by(found => found.start),
   }
 }
 
@@ -82,7 +86,7 @@ test "any markers and any reads give the model's answer" (size: u8) {
   capture = samples.any_capture(size % 40)
   trace((markers, capture))
   whole = split(markers, [capture.bytes])
-  expect whole.attempts.map(as_row) == model.rows(markers, capture)
+  expect whole.attempts.map(attempt => as_row(markers, attempt)) == model.rows(markers, capture)
   expect whole.pending.map(pending => (pending.marker, capture.size - pending.start))
     == model.pending(markers, capture)
   expect split(markers, capture.bytes.chunks(1).list()) == whole

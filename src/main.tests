@@ -8,6 +8,13 @@ import ./samples
 
 const marker_options = "-b U-Boot -p Oops --hang lockup -r login:"
 
+const night_markers: List<Marker> = [
+  Marker { kind: :banner, text: "U-Boot" },
+  Marker { kind: :panic, text: "Oops" },
+  Marker { kind: :hang, text: "lockup" },
+  Marker { kind: :ready, text: "login:" },
+]
+
 const night = """
   noise
   U-Boot
@@ -81,6 +88,92 @@ test "a capture that can't be read is refused" with scenarios {
   with_tool(() => {
     expect run_command("-b x missing") == refusal(`"missing": no such file or folder`)
     expect run_command("-b x logs") == refusal(`"logs": it's a folder`)
+  })
+}
+
+// Standard input that delivers its bytes and then fails, like a serial adapter that's unplugged.
+shared type UnpluggedInput { input: List<u8> }
+
+UnpluggedInput is Stdin {
+  fn read(edit self, max_bytes: Int) -> Stdin.read {
+    if @input.is_empty() { return :failed(:other) }
+    chunk = copy @input.first_items(min(max_bytes, 50))
+    @input.remove_range(0, chunk.size)
+    :ok(chunk)
+  }
+
+  fn read_into(edit self, edit into: [u8]) -> Stdin.read_into {
+    :ok(chunk) = @read(into.size) else return :failed(:other)
+    for i, byte in chunk { into[i] = byte }
+    :ok(chunk.size)
+  }
+
+  fn open_file(self) -> Stdin.open_file { :stream }
+  fn stat_file(self) -> Stdin.stat_file { :stream }
+}
+
+test "a read that fails after any byte finishes the table for the bytes before it"
+    with Stdout = system.FakeStdout.new(), Fs, Disk, FileInfo, FileControl = system.FakeDisk.new() {
+  received = night.bytes[..each(1..=night.size)]
+  options = Options {
+    file: none,
+    banners: ["U-Boot"],
+    panics: ["Oops"],
+    hangs: ["lockup"],
+    readies: ["login:"],
+    follow: false,
+  }
+
+  with Stdin = UnpluggedInput { input: received } {
+    expect run(options) fails :read_failed(`"standard input": the system reported an error`)
+  }
+
+  expect Stdout.out.utf8() == model.output(night_markers, received)
+}
+
+// Lets this many calls to the disk succeed, and fails the next. Asking a file's size doesn't count.
+fn fail_disk_after(calls: Int) {
+  scenarios.main_host().edit_disk(disk => { disk.failing_calls = [calls] })
+}
+
+// Returns the number of bytes that the totals say were read.
+fn reported_size(output: Str) -> Int? {
+  totals = try output.cut_text(" bytes: ").0.cut_last(' ').1
+  totals.replace(",", "").to_int()
+}
+
+test "a disk that fails partway through a file finishes the table for what was read"
+    with scenarios {
+  with_tool(() => {
+    capture = "{night}{"U".repeat(20_000)}".repeat(7)
+    write_file("long.log", capture)
+    follow = each("", "--follow")
+    var sizes = List<Int>()
+    for calls in 0..4 {
+      fail_disk_after(calls)
+      result = result_of(start_command("{marker_options} {follow} long.log"))
+      size = reported_size(result.stdout) else 0
+      sizes.push(size)
+      expect result == CommandResult {
+        ..refusal(`"long.log": the system reported an error`),
+        stdout: if size == 0 { "" } else { model.output(night_markers, capture.bytes[..size]) },
+      }
+    }
+
+    expect sizes.is_sorted() and sizes.any(size => 0 < size < capture.size)
+  })
+}
+
+test "a disk that fails while a file is followed finishes the table" with scenarios {
+  with_tool(() => {
+    process = start_command("{marker_options} -f night.log")
+    _ = tasks.sleep(2s)
+    write_file("night.log", "{night}n:")
+    fail_disk_after(0)
+    expect result_of(process) == CommandResult {
+      ..refusal(`"night.log": the system reported an error`),
+      stdout: night_table,
+    }
   })
 }
 

@@ -41,3 +41,5 @@
   device it changes nothing.
 - When any other run gets one of those signals, it finishes the table for the bytes so far, says
   that it was interrupted, and ends by that signal. A read error finishes the table too.
+- After a signal, finishing the table has no time limit, so it waits for a slow disk or a slow
+  reader of its output. A second Ctrl-C ends the run at once, with the table unfinished.

@@ -106,8 +106,11 @@ fn run_to_exit_code(options: Options) -> u8 {
 
 fn main() -> u8 {
   options = cli.read<Options>("bootsplit") catch e { return cli.report(e) }
+
+  // There's no time limit after a signal, since a followed file may have much left to read, and the
+  // table's reader may be slow. A second Ctrl-C still ends the run at once.
   (exit_code, received) =
-    sockets.until_signal([:int, :term, :hup], 5s, () => run_to_exit_code(options))
+    sockets.until_signal([:int, :term, :hup], forever, () => run_to_exit_code(options))
 
   // A shell expects a run that was cut short to end by the signal that did it.
   if exit_code != 0 and received is some(signal) { Signals.exit_with_signal(signal) }

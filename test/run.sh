@@ -45,3 +45,18 @@ mkfifo pipe
 printf 'U-Boot U-Boot' > pipe &
 "$PROGRAM" -b U-Boot --follow pipe > out
 expect_text out '2 attempts in 13 bytes'
+
+# After a signal, the table is finished however long the rest of the file takes. Here the rows
+# overfill a pipe whose reader stalls for several seconds.
+yes U-Boot | head -n 50000 > backlog
+mkfifo rows
+"$PROGRAM" -b U-Boot --follow backlog > rows &
+follower=$!
+{
+  read -r _heading
+  kill -TERM $follower
+  sleep 7
+  tail -n 1
+} < rows > out
+expect_text out '50,000 attempts in 350,000 bytes'
+wait $follower

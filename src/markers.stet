@@ -19,6 +19,13 @@ pub data Found { start: Size, index: Size }
 // A set of markers with different texts.
 pub type Markers { pub readonly list: List<Marker>, searcher: multi_search.Searcher }
   claim compile(@list) is some(compiled) and identical(compiled, @searcher)
+  claim have_different_texts(@list)
+
+pub spec fn have_different_texts(markers: [Marker]) -> Bool {
+  every j in 0..markers.size {
+    every i in 0..j { markers[i].text != markers[j].text }
+  }
+}
 
 // All of this marker is in the text at `at`.
 pub spec fn Markers.is_at(self, index: Int, text: [u8], at: Int) -> Bool {
@@ -47,6 +54,11 @@ pub fn Markers.new(given: [Marker]) -> Markers {
 
   claim if succeeds {
     every marker in result.list { given.has(marker) }
+  }
+
+  // It's refused as a conflict just when one text is given as two kinds.
+  claim (fails Conflict) == any a in given {
+    any b in given { a.text == b.text and a.kind != b.kind }
   }
 
   var list = List<Marker>()
@@ -104,6 +116,14 @@ pub fn Markers.find(self, text: [u8], from: Size) -> Found? {
 // From `at` on, the text is the beginning of this marker, but not all of it.
 pub spec fn Marker.is_cut_off_at(self, text: [u8], at: Int) -> Bool {
   0 <= at < text.size < at + @text.size and every i in at..text.size { text[i] == @text[i - at] }
+}
+
+pub spec fn Marker.is_first_cut_off_at(self, text: [u8], at: Int) -> Bool {
+  @is_cut_off_at(text, at) and every earlier in 0..at { not @is_cut_off_at(text, earlier) }
+}
+
+pub spec fn Marker.is_cut_off(self, text: [u8]) -> Bool {
+  any at in 0..text.size { @is_cut_off_at(text, at) }
 }
 
 // Returns the first place where the end of the text cuts this marker off, or else the text's size.

@@ -90,24 +90,42 @@ pub fn Splitter.finish(self) -> Ending {
 }
 
 // These are just the markers that the capture's end cuts off, each from as early as it's cut off.
+// They're listed once each, in the markers' order.
 pub spec fn are_pending(pending: [Pending], markers: [Marker], capture: [u8]) -> Bool {
   (every one in pending {
-    markers.has(one.marker) and one.marker.is_cut_off_at(capture, one.start)
+    markers.has(one.marker) and one.marker.is_first_cut_off_at(capture, one.start)
   })
-    and every marker in markers {
+    and (every marker in markers {
       every at in 0..capture.size {
         if marker.is_cut_off_at(capture, at) {
           any one in pending { one.marker == marker and one.start <= at }
         }
       }
-    }
+    })
+    and pending.map(one => one.marker) == markers.filter(marker => marker.is_cut_off(capture))
+}
+
+// That leaves no choice, so the pending markers don't depend on the reads either.
+pub proof fn pending_has_one_answer(a: [Pending], b: [Pending], markers: [Marker], capture: [u8]) {
+  require are_pending(a, markers, capture), are_pending(b, markers, capture)
+  claim a == b
+}
+
+// No marker is listed twice.
+pub proof fn pending_has_no_repeats(pending: [Pending], markers: Markers, capture: [u8]) {
+  require are_pending(pending, markers.list, capture)
+  claim every j in 0..pending.size {
+    every i in 0..j { pending[i].marker.text != pending[j].marker.text }
+  }
 }
 
 fn Splitter.pending(self) -> List<Pending> {
   claim are_pending(result, @markers.list, @pushed)
 
   var pending = List<Pending>()
-  for marker in @markers.list {
+  for index, marker in @markers.list {
+    invariant are_pending(pending, @markers.list[..index], @pushed)
+
     start = marker.cut_off_start(@held)
     proof cut_off_in_suffix(marker, @pushed, @held, @scanned)
     if start < @held.size { pending.push(Pending { marker, start: @scanned + start }) }

@@ -31,6 +31,10 @@ pub type Splitter {
     every at in 0..@scanned { not marker.is_cut_off_at(@pushed, at) }
   }
 
+  // Bytes are held only while their meaning is open, so no row is late and memory doesn't grow.
+  claim @held.size == 0 or not scan.is_settled(@markers, @held, 0)
+  claim @held.size < 32 or any marker in @markers.list { @held.size < marker.text.size }
+
 // The capture ends, from `start` on, with only the beginning of this marker.
 pub data Pending { marker: Marker, start: Size }
 
@@ -137,6 +141,7 @@ fn Splitter.pending(self) -> List<Pending> {
 // Returns how many bytes come before the first marker or timestamp that the text's end cuts off.
 fn settled_size(markers: Markers, text: [u8]) -> Size {
   claim result <= text.size and every at in 0..result { scan.is_settled(markers, text, at) }
+  claim result == text.size or not scan.is_settled(markers, text[result..], 0)
 
   var size = timestamps.cut_off_start(text)
   for marker in markers.list { size = min(size, marker.cut_off_start(text)) }

@@ -54,6 +54,7 @@ pub proof fn same_in_piece(capture: [u8], piece: [u8], offset: Size, at: Size) {
 
 // Returns the first place where the end of the text cuts a timestamp off, or else the text's size.
 pub fn cut_off_start(text: [u8]) -> Size {
+  claim result == text.size or is_cut_off_at(text, result)
   claim result <= text.size and every at in 0..result { not is_cut_off_at(text, at) }
 
   for at in max(text.size - max_size + 1, 0)..text.size {

@@ -1,4 +1,5 @@
 // The kernel's timestamps, such as "[   12.345678]".
+part proofs/timestamps
 
 pub type Micros = Int where it >= 0
 
@@ -7,6 +8,70 @@ pub type Micros = Int where it >= 0
 const max_size = 32
 
 const inner_bytes = ascii_set(" 0123456789.")
+
+// Where a timestamp's "[", first digit, point and "]" are.
+pub data Layout { open: Size, digits: Size, point: Size, close: Size }
+
+// The format in NOTES.md. Its limits are written out again here, so that it can judge the code's.
+pub spec fn Layout.is_timestamp(self, text: [u8]) -> Bool {
+  @open < @digits
+    and 1 <= @point - @digits <= 12
+    and 3 <= @close - @point - 1 <= 9
+    and @close - @open + 1 <= 32
+    and @close < text.size
+    and text[@open] == '['
+    and text[@point] == '.'
+    and text[@close] == ']'
+    and (every i in @open + 1..@digits { text[i] == ' ' })
+    and (every i in @digits..@point { '0' <= text[i] <= '9' })
+    and every i in @point + 1..@close { '0' <= text[i] <= '9' }
+}
+
+// The timestamp's seconds in whole microseconds, rounded down.
+pub spec fn Layout.micros(self, text: [u8]) -> Int {
+  require @is_timestamp(text)
+
+  decimals = text[@point + 1..@close]
+  value_of_digits(text[@digits..@point], 10) * 1_000_000
+    + value_of_digits(decimals, 10) * 1_000_000 / 10.power(decimals.size)
+}
+
+// Every timestamp is read, and with the right value.
+pub proof fn timestamps_are_read(text: [u8], layout: Layout) {
+  require text.size <= Size.max_items(), layout.is_timestamp(text)
+  claim time_at(text, layout.open) is some(time) and time == layout.micros(text)
+
+  inside_is_found(text, layout)
+  spec inside = text[layout.open + 1..layout.close]
+  spec whole = text[layout.digits..layout.point]
+  spec decimals = text[layout.point + 1..layout.close]
+  prove inside.skip(0, ascii_set(" ")) == layout.digits - layout.open - 1
+  prove inside.trim_start() == text[layout.digits..layout.close]
+  prove text[layout.digits..layout.close].find('.') == some(layout.point - layout.digits)
+  prove text[layout.digits..layout.close][..layout.point - layout.digits] == whole
+  prove text[layout.digits..layout.close][layout.point - layout.digits + 1..] == decimals
+  seconds_are_read(inside, whole, decimals)
+}
+
+// Nothing else is taken for a timestamp.
+pub proof fn only_timestamps_are_read(text: [u8], at: Size) {
+  require at < text.size <= Size.max_items(), time_at(text, at) is not none
+  claim any layout: Layout { layout.open == at and layout.is_timestamp(text) }
+
+  spec close = inner_end(text, at)
+  spec inside = text[at + 1..close]
+  prove parse_seconds(inside) is not none
+  spec digits = close - inside.trim_start().size
+  prove inside.trim_start() == text[digits..close]
+  prove every i in at + 1..digits { text[i] == ' ' }
+  spec point = digits + (text[digits..close].find('.') else 0)
+  prove digits <= point < close and text[point] == '.'
+  prove inside.trim_start().cut('.').0 == text[digits..point]
+  prove inside.trim_start().cut('.').1 == some(text[point + 1..close])
+  prove text[digits..point].parse_digits(10) is not none
+  prove text[point + 1..close].parse_digits(10) is not none
+  prove Layout { open: at, digits, point, close }.is_timestamp(text)
+}
 
 // Returns the time in the timestamp whose "[" is at `at`, if there's a whole one there.
 pub fn time_at(text: [u8], at: Size) -> Micros? {

@@ -1,0 +1,39 @@
+// Why `time_at` reads just the format that `Layout` describes.
+part of timestamps
+
+spec fn are_digits(text: [u8]) -> Bool {
+  every byte in text { '0' <= byte <= '9' }
+}
+
+proof fn digits_are_bounded(digits: [u8]) {
+  require are_digits(digits)
+  claim value_of_digits(digits, 10) < 10.power(digits.size)
+  decreases digits.size
+
+  if digits.size > 0 { digits_are_bounded(digits[..digits.size - 1]) }
+}
+
+proof fn inside_is_found(text: [u8], layout: Layout) {
+  require text.size <= Size.max_items(), layout.is_timestamp(text)
+  claim inner_end(text, layout.open) == layout.close
+
+  prove every i in layout.open + 1..layout.close { inner_bytes.has(text[i]) }
+}
+
+proof fn seconds_are_read(inside: [u8], whole: [u8], decimals: [u8]) {
+  require inside.size <= 32, inside.trim_start().cut('.') == (whole, some(decimals))
+  require are_digits(whole), are_digits(decimals), 1 <= whole.size <= 12, 3 <= decimals.size <= 9
+  claim parse_seconds(inside) is some(time)
+      and time
+        == value_of_digits(whole, 10) * 1_000_000
+          + value_of_digits(decimals, 10) * 1_000_000 / 10.power(decimals.size) by {
+    cases decimals.size
+  }
+
+  digits_are_bounded(whole)
+  digits_are_bounded(decimals)
+  prove 10.power(whole.size) <= 1_000_000_000_000 by { cases whole.size }
+  prove 10.power(decimals.size) <= 1_000_000_000 by { cases decimals.size }
+  prove whole.parse_digits(10) == some(value_of_digits(whole, 10))
+  prove decimals.parse_digits(10) == some(value_of_digits(decimals, 10))
+}

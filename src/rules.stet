@@ -1,8 +1,9 @@
 // The rules in NOTES.md, stated in terms of a capture's bytes. They're proved of the plain scan,
 // and `Splitter.finish` claims that any way of reading the capture gives that scan's attempts.
-import ./attempts { Attempt, Boot, Sighting }
+import ./attempts { Attempt, Boot, Sighting, Times }
 import ./markers { Kind, Markers }
 import ./scan
+import ./timestamps
 
 part proofs/rules
 
@@ -120,4 +121,49 @@ pub proof fn neither_means_reset_or_running(markers: Markers, capture: [u8], att
 
   attempts_match_the_capture(markers, capture)
   ranges_tile_the_capture(markers, capture)
+}
+
+// No timestamp starts in `from..to`.
+spec fn has_no_time(capture: [u8], from: Size, to: Size) -> Bool {
+  require to <= capture.size <= Size.max_items()
+
+  every at in from..to { timestamps.time_at(capture, at) is none }
+}
+
+// No timestamp that starts in `from..to` is above `limit`.
+spec fn has_no_time_above(capture: [u8], limit: Int, from: Size, to: Size) -> Bool {
+  require to <= capture.size <= Size.max_items()
+
+  every at in from..to {
+    if timestamps.time_at(capture, at) is some(time) { time <= limit }
+  }
+}
+
+// The elapsed time runs from the first timestamp in an attempt's range to the highest one there.
+pub proof fn elapsed_runs_from_first_to_highest(
+  markers: Markers,
+  capture: [u8],
+  attempt: Attempt,
+  first_at: Size,
+  highest_at: Size,
+) {
+  require capture.size <= Size.max_items(), scan.attempts_of(markers, capture).has(attempt)
+  require attempt.start() <= first_at <= highest_at < attempt.end <= capture.size
+  claim if timestamps.time_at(capture, first_at) is some(first)
+      and timestamps.time_at(capture, highest_at) is some(highest)
+      and has_no_time(capture, attempt.start(), first_at)
+      and has_no_time_above(capture, highest, attempt.start(), attempt.end) {
+    attempt.elapsed() is some(elapsed) and elapsed == highest - first
+  }
+
+  times_are_right(markers, capture, capture.size)
+}
+
+// An attempt never borrows a time from another: with no timestamp of its own, it has none.
+pub proof fn no_timestamp_means_no_time(markers: Markers, capture: [u8], attempt: Attempt) {
+  require capture.size <= Size.max_items(), scan.attempts_of(markers, capture).has(attempt)
+  claim attempt.end <= capture.size
+    and (attempt.elapsed() is none) == has_no_time(capture, attempt.start(), attempt.end)
+
+  times_are_right(markers, capture, capture.size)
 }

@@ -1,5 +1,5 @@
 // Takes the tracker through a piece of the capture.
-import ./attempts { Attempt, Sighting, Tracker }
+import ./attempts { Attempt, Sighting, Times, Tracker }
 import ./markers { Markers }
 import ./timestamps
 

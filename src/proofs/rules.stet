@@ -60,3 +60,47 @@ proof fn scan_is_right(markers: Markers, capture: [u8], count: Size) {
     scan.one_more_byte(markers, capture, count - 1)
   }
 }
+
+// `found` has the first and the highest timestamp in `from..to`, or is none if there isn't one.
+spec fn are_times_in(capture: [u8], found: Times?, from: Size, to: Size) -> Bool {
+  require to <= capture.size <= Size.max_items()
+
+  times = found else return has_no_time(capture, from, to)
+  (any at in from..to {
+    timestamps.time_at(capture, at) == times.first and has_no_time(capture, from, at)
+  })
+    and (any at in from..to { timestamps.time_at(capture, at) == times.highest })
+    and has_no_time_above(capture, times.highest, from, to)
+}
+
+proof fn one_more_time(capture: [u8], before: Times?, after: Times?, from: Size, at: Size) {
+  require from <= at < capture.size <= Size.max_items()
+  require are_times_in(capture, before, from, at)
+  require scan.adds_time(before, timestamps.time_at(capture, at), after)
+  claim are_times_in(capture, after, from, at + 1)
+}
+
+proof fn times_are_right(markers: Markers, capture: [u8], count: Size) {
+  require count <= capture.size <= Size.max_items()
+
+  spec progress = scan.scan_capture(markers, capture, count)
+  claim if progress.tracker.boot is some(boot) {
+    boot.banner.start < count and are_times_in(capture, boot.times, boot.banner.start, count)
+  }
+
+  claim every attempt in progress.ended {
+    attempt.end <= count and are_times_in(capture, attempt.boot.times, attempt.start(), attempt.end)
+  }
+
+  decreases count
+
+  if count > 0 {
+    spec at = count - 1
+    times_are_right(markers, capture, at)
+    scan.one_more_byte(markers, capture, at)
+    if progress.tracker.boot is some(boot) {
+      spec before = scan.after_marker_at(markers, capture, at).boot?.times
+      one_more_time(capture, before, boot.times, boot.banner.start, at)
+    }
+  }
+}

@@ -60,7 +60,23 @@ pub proof fn window_continues(markers: Markers, capture: [u8], window: Window, c
   }
 }
 
-// What the plain scan does with the byte at `at`, apart from any timestamp there.
+// The plain scan's tracker once it has seen any marker at `at`, but not yet any timestamp there.
+pub spec fn after_marker_at(markers: Markers, capture: [u8], at: Size) -> Tracker {
+  require at < capture.size <= Size.max_items()
+
+  tracker = scan_capture(markers, capture, at).tracker
+  index = markers.longest_at(capture, at) else return tracker
+  tracker.after_marker(sighting_of(markers, index, at))
+}
+
+pub spec fn adds_time(before: Times?, seen: Int?, after: Times?) -> Bool {
+  time = seen else return after == before
+  after is some(times)
+    and times.first == (before?.first else time)
+    and times.highest == max(before?.highest else time, time)
+}
+
+// What the plain scan does with the byte at `at`.
 pub proof fn one_more_byte(markers: Markers, capture: [u8], at: Size) {
   require at < capture.size <= Size.max_items()
 
@@ -77,6 +93,11 @@ pub proof fn one_more_byte(markers: Markers, capture: [u8], at: Size) {
         }
   } else {
     differ_only_in_times(after.tracker, before.tracker) and after.ended == before.ended
+  }
+
+  claim if after.tracker.boot is some(boot) {
+    spec earlier = after_marker_at(markers, capture, at).boot?.times
+    adds_time(earlier, timestamps.time_at(capture, at), boot.times)
   }
 
   spec whole = Window { text: capture, offset: 0 }

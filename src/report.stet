@@ -1,6 +1,7 @@
 // The table of attempts and its totals. Columns have fixed widths, so that each row can be printed
 // as soon as its attempt ends.
 import ./attempts { Attempt, Outcome, Sighting }
+import ./layout
 import ./markers { Marker }
 import ./splitter { Ending, Pending }
 import ./timestamps { Micros }
@@ -12,18 +13,34 @@ pub type Report {
   attempts: Size = 0,
   by_outcome: [Size; 4] = [0; 4],
   hangs: Size = 0,
+  pub readonly markers: ProofOnly<List<Marker>>,
+  pub readonly shown: ProofOnly<List<Attempt>> = proof_only([]),
 }
+  claim @labels.size == @markers.size
+    and every i in 0..@labels.size { @labels[i].bytes == layout.label(@markers[i]) }
+  claim @attempts == @shown.size
 
-pub fn Report.new(markers: [Marker]) -> Report { Report { labels: markers.map(label) } }
+pub fn Report.new(markers: [Marker]) -> Report {
+  claim result.markers == markers and result.shown.size == 0
+
+  Report { labels: markers.map(label), markers: proof_only(markers) }
+}
 
 // Returns the rows for the next attempts. The heading comes with the first row.
 pub fn Report.rows(edit self, attempts: [Attempt]) -> Text {
+  claim @markers == old @markers and @shown == old @shown + attempts
+  claim layout.rows(@markers, @shown) == layout.rows(@markers, old @shown) + result.bytes
+
   var out = ""
-  for attempt in attempts {
+  for index, attempt in attempts {
+    invariant @shown == old @shown + attempts[..index] and @attempts == @shown.size
+    invariant layout.rows(@markers, @shown) == layout.rows(@markers, old @shown) + out.bytes
+
     if @attempts == 0 { out.add(heading) }
     @attempts += 1
     @by_outcome[Int(attempt.outcome())] += 1
     if attempt.boot.hang is not none { @hangs += 1 }
+    @shown = proof_only(@shown + [attempt])
     @add_row(attempt, edit out)
   }
 
@@ -41,13 +58,22 @@ pub fn Report.finish(edit self, ending: Ending) -> Text {
 }
 
 fn Report.add_row(self, attempt: Attempt, edit out: Text) {
+  claim out.bytes == (old out).bytes + layout.row(@markers, @attempts, attempt)
+
   elapsed = attempt.elapsed().map(seconds_text) else "-"
+  prove elapsed.bytes == layout.elapsed_cell(attempt)
   add_column("{@attempts}", 7, edit out)
   add_column("{attempt.start()}", 10, edit out)
   add_column("{attempt.end}", 10, edit out)
   add_column(elapsed, 12, edit out)
+  prove out.bytes == (old out).bytes + layout.number_columns(@attempts, attempt)
+  prove attempt.outcome().label.bytes == layout.outcome_words(attempt.outcome())
   out.add("{attempt.outcome().label.pad_end(18)}  {@label_of(attempt.boot.banner)}")
-  for sighting in strings_in_order(attempt) {
+  spec before_strings = out.bytes
+  strings = strings_in_order(attempt)
+  for index, sighting in strings {
+    invariant out.bytes == before_strings + layout.strings_cell(@markers, strings[..index])
+
     out.add(", {@label_of(sighting)} at {sighting.start}")
   }
 
@@ -55,14 +81,28 @@ fn Report.add_row(self, attempt: Attempt, edit out: Text) {
 }
 
 fn Report.label_of(self, sighting: Sighting) -> Str {
+  claim result.bytes == layout.name(@markers, sighting)
+
   @labels.get(sighting.marker) else panic("the report and the splitter have the same markers")
 }
 
-fn add_column(cell: Str, width: Size, edit out: Text) { out.add("{cell.pad_start(width)}  ") }
+fn add_column(cell: Str, width: Size, edit out: Text) {
+  claim out.bytes == (old out).bytes + layout.column(cell.bytes, width)
+
+  out.add("{cell.pad_start(width)}  ")
+}
 
 fn seconds_text(time: Micros) -> Text { "{time / 1_000_000}.{(time % 1_000_000).zero_pad(6)}s" }
 
-fn strings_in_order(attempt: Attempt) -> List<Sighting> {
+pub fn strings_in_order(attempt: Attempt) -> List<Sighting> {
+  claim never panics
+  claim terminates
+  claim is_permutation(
+    result,
+    [attempt.boot.panic, attempt.boot.hang, attempt.boot.ready].filter_map(seen => seen),
+  )
+  claim every i in 1..result.size { result[i - 1].start <= result[i].start }
+
   boot = attempt.boot
   [boot.panic, boot.hang, boot.ready].filter_map(seen => seen).sorted_by(seen => seen.start)
 }
@@ -81,8 +121,12 @@ fn pending_line(pending: Pending, capture_size: Size) -> Text {
 
 // Returns a marker's kind and its quoted text, on one line even if the text has a line break.
 pub fn label(marker: Marker) -> Text {
+  claim result.bytes == layout.label(marker)
+
   var out = "{marker.kind.name} \""
   for char in marker.text.chars {
+    invariant out.bytes + layout.quoted(_rest.bytes) + "\"" == layout.label(marker)
+
     match char {
       '\n' => out.add(`\n`)
       '\r' => out.add(`\r`)

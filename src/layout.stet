@@ -1,0 +1,79 @@
+// What the printed table has to say, for the report's claims. None of this is ever run.
+import ./attempts { Attempt, Outcome, Sighting }
+import ./markers { Marker }
+import ./report
+import ./splitter { Pending }
+
+spec fn escaped(point: Int) -> [u8] {
+  code = u32.of(point) else return []
+  char = Char.of(code) else return []
+  if char == '\n' { return `\n` }
+  if char == '\r' { return `\r` }
+  if char == '"' or char == '\\' { return "\\{char}" }
+  if char.is_unsafe_to_print() { "\\u\{{Int(char).hex(1)}}" } else { "{char}" }
+}
+
+pub spec fn quoted(text: [u8]) -> [u8] { utf8_chars(text).flat_map(point => escaped(point)) }
+
+// A marker's kind and its quoted text.
+pub spec fn label(marker: Marker) -> [u8] {
+  opaque
+  marker.kind.name.bytes + " \"" + quoted(marker.text.bytes) + "\""
+}
+
+pub spec fn name(markers: [Marker], sighting: Sighting) -> [u8] {
+  marker = markers.get(sighting.marker) else return []
+  label(marker)
+}
+
+pub spec fn elapsed_cell(attempt: Attempt) -> [u8] {
+  micros = attempt.elapsed() else return "-"
+  decimal(micros / 1_000_000) + "." + zero_padded(micros % 1_000_000, 6) + "s"
+}
+
+pub spec fn outcome_words(outcome: Outcome) -> [u8] {
+  match outcome {
+    :ready => "ready"
+    :panicked => "panicked"
+    :reset => "reset before ready"
+    :running => "still running"
+  }
+}
+
+pub spec fn strings_cell(markers: [Marker], strings: [Sighting]) -> [u8] {
+  strings.flat_map(seen => ", " + name(markers, seen) + " at " + decimal(seen.start))
+}
+
+pub spec fn column(cell: [u8], width: Int) -> [u8] {
+  opaque
+  cell.pad_start(width, ' ') + "  "
+}
+
+// ATTEMPT, START, END and ELAPSED.
+pub spec fn number_columns(number: Int, attempt: Attempt) -> [u8] {
+  column(decimal(number), 7)
+    + column(decimal(attempt.boot.banner.start), 10)
+    + column(decimal(attempt.end), 10)
+    + column(elapsed_cell(attempt), 12)
+}
+
+pub spec fn row(markers: [Marker], number: Int, attempt: Attempt) -> [u8] {
+  number_columns(number, attempt)
+    + outcome_words(attempt.outcome()).pad_end(18, ' ')
+    + "  "
+    + name(markers, attempt.boot.banner)
+    + strings_cell(markers, report.strings_in_order(attempt))
+    + "\n"
+}
+
+// The heading, if there are any attempts, and then a row for each, numbered from 1.
+pub spec fn rows(markers: [Marker], attempts: [Attempt]) -> [u8] {
+  last = attempts.last() else return []
+  above: [u8] = if attempts.size == 1 {
+    "ATTEMPT       START         END       ELAPSED  OUTCOME             SEEN\n"
+  } else {
+    rows(markers, attempts[..attempts.size - 1])
+  }
+
+  above + row(markers, attempts.size, last)
+}

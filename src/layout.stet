@@ -77,3 +77,73 @@ pub spec fn rows(markers: [Marker], attempts: [Attempt]) -> [u8] {
 
   above + row(markers, attempts.size, last)
 }
+
+pub spec fn outcome_count(attempts: [Attempt], outcome: Outcome) -> Int {
+  attempts.count(attempt => attempt.outcome() == outcome)
+}
+
+pub spec fn hang_count(attempts: [Attempt]) -> Int {
+  attempts.count(attempt => attempt.boot.hang is not none)
+}
+
+spec fn total(attempts: [Attempt], outcome: Outcome) -> [u8] {
+  decimal_with_commas(outcome_count(attempts, outcome)) + " " + outcome_words(outcome)
+}
+
+pub spec fn totals(attempts: [Attempt]) -> [u8] {
+  if attempts.size == 0 { return "no banner was found" }
+  counts = total(attempts, :ready)
+    + ", "
+    + total(attempts, :panicked)
+    + ", "
+    + total(attempts, :reset)
+    + ", "
+    + total(attempts, :running)
+  hangs = hang_count(attempts)
+  if hangs == 0 {
+    counts
+  } else {
+    counts + " (" + decimal_with_commas(hangs) + " with a hang string)"
+  }
+}
+
+spec fn counted(count: Int, noun: [u8]) -> [u8] {
+  decimal_with_commas(count) + " " + if count == 1 { noun } else { noun + "s" }
+}
+
+// The line of totals, which is set apart from any rows.
+pub spec fn summary(attempts: [Attempt], capture_size: Int) -> [u8] {
+  gap: [u8] = if attempts.size > 0 { "\n" } else { "" }
+  gap
+    + counted(attempts.size, "attempt")
+    + " in "
+    + counted(capture_size, "byte")
+    + ": "
+    + totals(attempts)
+    + "\n"
+}
+
+pub spec fn pending_line(pending: Pending, capture_size: Int) -> [u8] {
+  opaque
+  "pending: "
+    + label(pending.marker)
+    + " at "
+    + decimal(pending.start)
+    + ", cut off after "
+    + signed_decimal(capture_size - pending.start)
+    + " of its "
+    + decimal(pending.marker.text.size)
+    + " bytes\n"
+}
+
+// All that's printed for a capture.
+pub spec fn whole_table(
+  markers: [Marker],
+  attempts: [Attempt],
+  pending: [Pending],
+  capture_size: Int,
+) -> [u8] {
+  rows(markers, attempts)
+    + summary(attempts, capture_size)
+    + pending.flat_map(one => pending_line(one, capture_size))
+}

@@ -18,7 +18,10 @@ pub type Report {
 }
   claim @labels.size == @markers.size
     and every i in 0..@labels.size { @labels[i].bytes == layout.label(@markers[i]) }
-  claim @attempts == @shown.size
+  claim @attempts == @shown.size and @hangs == layout.hang_count(@shown)
+  claim every outcome: Outcome {
+    @by_outcome[Int(outcome)] == layout.outcome_count(@shown, outcome)
+  }
 
 pub fn Report.new(markers: [Marker]) -> Report {
   claim result.markers == markers and result.shown.size == 0
@@ -49,10 +52,19 @@ pub fn Report.rows(edit self, attempts: [Attempt]) -> Text {
 
 // Returns the last rows, the totals and the pending markers.
 pub fn Report.finish(edit self, ending: Ending) -> Text {
+  claim layout.rows(old @markers, old @shown) + result.bytes == layout.whole_table(
+    old @markers,
+    old @shown + ending.attempts,
+    ending.pending,
+    ending.capture_size,
+  )
+
   var out = @rows(ending.attempts)
+  spec after_rows = out.bytes
   if @attempts > 0 { out.add("\n") }
   out.add("{@attempts.with_noun("attempt", "attempts")} in ")
   out.add("{ending.capture_size.with_noun("byte", "bytes")}: {@totals()}\n")
+  prove out.bytes == after_rows + layout.summary(@shown, ending.capture_size)
   for pending in ending.pending { out.add(pending_line(pending, ending.capture_size)) }
   out
 }
@@ -108,6 +120,8 @@ pub fn strings_in_order(attempt: Attempt) -> List<Sighting> {
 }
 
 fn Report.totals(self) -> Text {
+  claim result.bytes == layout.totals(@shown)
+
   if @attempts == 0 { return "no banner was found" }
   counts = Outcome.all.map(outcome => "{@by_outcome[Int(outcome)].with_commas()} {outcome.label}")
   hangs = if @hangs > 0 { " ({@hangs.with_commas()} with a hang string)" } else { "" }
@@ -115,6 +129,8 @@ fn Report.totals(self) -> Text {
 }
 
 fn pending_line(pending: Pending, capture_size: Size) -> Text {
+  claim result.bytes == layout.pending_line(pending, capture_size)
+
   progress = "{capture_size - pending.start} of its {pending.marker.text.size} bytes"
   "pending: {label(pending.marker)} at {pending.start}, cut off after {progress}\n"
 }

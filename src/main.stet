@@ -9,7 +9,7 @@ import sockets
 import system
 import tasks
 import ./capture
-import ./markers { Marker, MarkerText, Markers }
+import ./markers { Kind, Marker, MarkerText, Markers }
 import ./report { Report }
 import ./splitter { Splitter }
 
@@ -38,7 +38,25 @@ Options is cli.Cli {
 // The ways that a run can fail. Each one holds the message for the user.
 type Failure = bad_markers(Text) | read_failed(Text) | write_failed(Text)
 
+spec fn Options.texts_of(self, kind: Kind) -> [MarkerText] {
+  match kind {
+    :banner => @banners
+    :panic => @panics
+    :hang => @hangs
+    :ready => @readies
+  }
+}
+
+// The markers are just the texts that were given, each as the kind that its option names.
+spec fn Options.lists(self, markers: [Marker]) -> Bool {
+  (every marker in markers { @texts_of(marker.kind).has(marker.text) }) and every kind: Kind {
+    every text in @texts_of(kind) { markers.has(Marker { kind, text }) }
+  }
+}
+
 fn markers_from(options: Options) -> Markers {
+  claim if succeeds { options.lists(result.list) }
+
   given = options.banners.map(text => Marker { kind: :banner, text })
     + options.panics.map(text => Marker { kind: :panic, text })
     + options.hangs.map(text => Marker { kind: :hang, text })

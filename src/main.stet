@@ -10,8 +10,8 @@ import system
 import tasks
 import ./capture
 import ./markers { Kind, Marker, MarkerText, Markers }
-import ./report { Report }
-import ./splitter { Splitter }
+import ./pipeline { Pipeline }
+import ./report
 
 // Splits a serial console capture into boot attempts, and says how each one ended. Each TEXT is
 // matched exactly, and each of those options can be given many times.
@@ -72,10 +72,29 @@ fn markers_from(options: Options) -> Markers {
 
 // A row is printed even after a signal, since the splitter won't return its attempt again.
 fn print(text: Str) {
+  claim if succeeds { io.printed() == text.bytes }
+
   if text.is_empty() { return }
   tasks.uncanceled(forever, () => io.write_stdout(text)) catch e {
     fail Failure.write_failed("the table is incomplete: {e}")
   }
+}
+
+fn print_rows(edit pipeline: Pipeline, chunk: [u8]) {
+  claim pipeline.splitter.pushed == old pipeline.splitter.pushed + chunk
+  claim if succeeds {
+    io.printed() is some(rows) and pipeline.written == old pipeline.written + rows
+  }
+
+  print(pipeline.push(chunk))
+}
+
+fn print_rest(take pipeline: Pipeline) {
+  claim if succeeds {
+    io.printed() is some(rest) and (old pipeline).is_completed_by(rest)
+  }
+
+  print(pipeline.finish())
 }
 
 fn read_capture<E>(options: Options, handle: fn([u8]) fails E) {
@@ -88,10 +107,25 @@ fn read_capture<E>(options: Options, handle: fn([u8]) fails E) {
 }
 
 fn run(options: Options) {
-  var splitter = Splitter.new(markers_from(options))
-  var report = Report.new(splitter.markers.list)
+  claim before Pipeline.new(markers) { options.lists(markers.list) }
+  claim Pipeline.new.calls.size <= 1
+
+  // Only the pipeline's text is printed, and none of that is dropped.
+  claim never uses Stdout except [print_rows, print_rest]
+  claim never uses Pipeline.push except [print_rows]
+
+  // However reading ends, the table of any bytes is finished, unless it can't be written.
+  claim print_rest called
+    or last Pipeline.is_empty returned true
+    or markers_from failed _
+    or print_rows failed _
+
+  // It only succeeds if the whole capture was read and the whole table was written.
+  claim if succeeds { read_capture returned _ and print_rest returned _ }
+
+  var pipeline = Pipeline.new(markers_from(options))
   var problem: Text? = none
-  read_capture(options, chunk => print(report.rows(splitter.push(chunk)))) catch e {
+  read_capture(options, chunk => print_rows(edit pipeline, chunk)) catch e {
     problem = match e {
       io.Error { reason: :canceled, .. } => "interrupted before the capture ended"
       io.Error(error) => "{error}"
@@ -101,8 +135,7 @@ fn run(options: Options) {
   }
 
   // If reading stops early, as when a serial adapter is unplugged, what was read is still reported.
-  ending = splitter.finish()
-  if problem is none or ending.capture_size > 0 { print(report.finish(ending)) }
+  if problem is none or not pipeline.is_empty() { print_rest(pipeline) }
   if problem is some(message) { fail Failure.read_failed(message) }
 }
 
@@ -112,6 +145,8 @@ fn report_error(exit_code: u8, message: Str) -> u8 {
 }
 
 fn run_to_exit_code(options: Options) -> u8 {
+  claim (result == 0) == (run returned _)
+
   run(options) catch failure {
     return match failure {
       :bad_markers(message) | :read_failed(message) => report_error(2, message)

@@ -72,6 +72,9 @@ pub fn Splitter.push(edit self, chunk: [u8]) -> List<Attempt> {
   progress.ended
 }
 
+// Returns how many bytes have been pushed.
+pub fn Splitter.capture_size(self) -> Size { @scanned + @held.size }
+
 // Ends the capture. No more bytes can come, so the held ones mean what they say now.
 pub fn Splitter.finish(self) -> Ending {
   // The answer depends on the bytes that were pushed, and not on how they were cut into chunks.
@@ -88,7 +91,7 @@ pub fn Splitter.finish(self) -> Ending {
     scan.window_continues(@markers, @pushed, window, @held.size)
   }
 
-  capture_size = @scanned + @held.size
+  capture_size = @capture_size()
   if progress.tracker.last_attempt(capture_size) is some(last) { progress.ended.push(last) }
   Ending { attempts: progress.ended, pending: @pending(), capture_size }
 }

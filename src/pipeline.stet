@@ -1,0 +1,76 @@
+// Joins the splitter to the report, so a capture's bytes go in and its table's text comes out.
+import ./layout
+import ./markers { Markers }
+import ./report { Report }
+import ./scan
+import ./splitter { Pending, Splitter, are_pending }
+
+pub type Pipeline {
+  pub readonly splitter: Splitter,
+  report: Report,
+  pub readonly written: ProofOnly<List<u8>> = proof_only([]),
+}
+  claim @report.markers == @splitter.markers.list and @report.shown == @splitter.returned
+  claim @written == layout.rows(@report.markers, @report.shown)
+
+pub fn Pipeline.new(take markers: Markers) -> Pipeline {
+  claim identical(result.splitter.markers, old markers)
+    and result.splitter.pushed.size == 0
+    and result.written.size == 0
+
+  report = Report.new(markers.list)
+  Pipeline { splitter: Splitter.new(markers), report }
+}
+
+// Takes the capture's next bytes, and returns the rows of the attempts that they end.
+pub fn Pipeline.push(edit self, chunk: [u8]) -> Text {
+  claim identical(@splitter.markers, old @splitter.markers)
+  claim @splitter.pushed == old @splitter.pushed + chunk and @written == old @written + result.bytes
+
+  rows = @report.rows(@splitter.push(chunk))
+  @written = proof_only(@written + rows.bytes)
+  rows
+}
+
+pub fn Pipeline.is_empty(self) -> Bool {
+  claim result == (@splitter.pushed.size == 0)
+
+  @splitter.capture_size() == 0
+}
+
+// Ends the capture, and returns the rest of the table.
+pub fn Pipeline.finish(take self) -> Text {
+  claim (old self).is_completed_by(result.bytes)
+
+  var report = take @report
+  report.finish(@splitter.finish())
+}
+
+// With `rest`, the text that was returned makes up the table of all the bytes that were pushed.
+pub spec fn Pipeline.is_completed_by(self, rest: [u8]) -> Bool {
+  @splitter.pushed.size > Size.max_items()
+    or is_table_of(@written + rest, @splitter.markers, @splitter.pushed)
+}
+
+pub spec fn is_table_of(text: [u8], markers: Markers, capture: [u8]) -> Bool {
+  require capture.size <= Size.max_items()
+
+  attempts = scan.attempts_of(markers, capture)
+  any pending: List<Pending> {
+    are_pending(pending, markers.list, capture)
+      and text == layout.whole_table(markers.list, attempts, pending, capture.size)
+  }
+}
+
+// A capture has only one table, so not a byte of it depends on how the capture was read.
+pub proof fn one_table_per_capture(a: [u8], b: [u8], markers: Markers, capture: [u8]) {
+  require capture.size <= Size.max_items()
+  require is_table_of(a, markers, capture), is_table_of(b, markers, capture)
+  claim a == b
+
+  prove every x: List<Pending> {
+    every y: List<Pending> {
+      if are_pending(x, markers.list, capture) and are_pending(y, markers.list, capture) { x == y }
+    }
+  }
+}

@@ -2,6 +2,7 @@
 import shlex
 import sim
 import tasks
+import unix
 import server/scenarios { becomes_true, CommandResult, run_command, start_command, write_file }
 import ./model
 import ./samples
@@ -185,14 +186,15 @@ test "a table that can't be written is reported" with scenarios {
   })
 }
 
-test "rows are printed as a pipe delivers them, and Ctrl-C finishes the table" with scenarios {
+test "rows are printed as a pipe delivers them, and a signal finishes the table" with scenarios {
   with_tool(() => {
     process = start_command(marker_options)
     process.type_text(night)
     expect becomes_true(1s, () => process.stdout().contains("reset before ready"))
     expect not process.stdout().contains("still running")
-    process.signal(:int)
-    expect process.wait_for_exit(1s) == 130
+    (signal, exit_code) = each((unix.SignalKind.int, 130), (:term, 143), (:hup, 129))
+    process.signal(signal)
+    expect process.wait_for_exit(1s) == exit_code
     expect process.stdout() == night_table
     expect process.stderr() == "bootsplit: interrupted before the capture ended\n"
   })
@@ -227,6 +229,18 @@ test "a followed file's rows appear as it grows, and it mustn't shrink" with sce
     expect process.stdout().contains("2 attempts in 18 bytes")
     expect process.stderr()
       == "bootsplit: \"live.log\": it got shorter while it was being followed\n"
+  })
+}
+
+test "following stops as soon as a row can't be written" with scenarios {
+  with_tool(() => {
+    process = start_command("{marker_options} -f night.log")
+    _ = tasks.sleep(2s)
+    process.close_output()
+    write_file("night.log", "{night}U-Boot")
+    expect process.wait_for_exit(1s) == 3
+    expect process.stderr()
+      == "bootsplit: the table is incomplete: \"standard output\": it's closed\n"
   })
 }
 
@@ -307,5 +321,15 @@ test "any options and any capture print the model's table" (source: Source, size
     trace((options, capture))
     expect run_on(source, options, capture)
       == CommandResult { stdout: model.output(markers, capture) }
+  })
+}
+
+test "line noise anywhere in a capture gives the model's table" (noise: List<(u8, u8)>)
+    with scenarios {
+  with_tool(() => {
+    var capture = copy night.bytes
+    for (at, byte) in noise { capture[Int(at) % capture.size] = byte }
+    expect run_command(marker_options, input: capture)
+      == CommandResult { stdout: model.output(night_markers, capture) }
   })
 }

@@ -34,7 +34,11 @@ follower=$!
 trap 'kill $follower' EXIT
 printf 'Boot log' >> growing
 await_text out panicked
-printf 'in:' >> growing
+
+# It stays with the file when that's renamed, and ignores a new one of the old name.
+mv growing rotated
+printf 'U-Boot U-Boot U-Boot U-Boot U-Boot' > growing
+printf 'in:' >> rotated
 trap - EXIT
 kill -TERM $follower
 wait $follower

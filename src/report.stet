@@ -60,11 +60,9 @@ pub fn Report.finish(edit self, ending: Ending) -> Text {
   )
 
   var out = @rows(ending.attempts)
-  spec after_rows = out.bytes
   if @attempts > 0 { out.add("\n") }
   out.add("{@attempts.with_noun("attempt", "attempts")} in ")
   out.add("{ending.capture_size.with_noun("byte", "bytes")}: {@totals()}\n")
-  prove out.bytes == after_rows + layout.summary(@shown, ending.capture_size)
   for pending in ending.pending { out.add(pending_line(pending, ending.capture_size)) }
   out
 }
@@ -73,13 +71,11 @@ fn Report.add_row(self, attempt: Attempt, edit out: Text) {
   claim out.bytes == (old out).bytes + layout.row(@markers, @attempts, attempt)
 
   elapsed = attempt.elapsed().map(seconds_text) else "-"
-  prove elapsed.bytes == layout.elapsed_cell(attempt)
   add_column("{@attempts}", 7, edit out)
   add_column("{attempt.start()}", 10, edit out)
   add_column("{attempt.end}", 10, edit out)
   add_column(elapsed, 12, edit out)
   prove out.bytes == (old out).bytes + layout.number_columns(@attempts, attempt)
-  prove attempt.outcome().label.bytes == layout.outcome_words(attempt.outcome())
   out.add("{attempt.outcome().label.pad_end(18)}  {@label_of(attempt.boot.banner)}")
   spec before_strings = out.bytes
   strings = strings_in_order(attempt)

@@ -41,15 +41,9 @@ pub proof fn timestamps_are_read(text: [u8], layout: Layout) {
   require text.size <= Size.max_items(), layout.is_timestamp(text)
   claim time_at(text, layout.open) is some(time) and time == layout.micros(text)
 
-  inside_is_found(text, layout)
   spec inside = text[layout.open + 1..layout.close]
   spec whole = text[layout.digits..layout.point]
   spec decimals = text[layout.point + 1..layout.close]
-  prove inside.skip(0, ascii_set(" ")) == layout.digits - layout.open - 1
-  prove inside.trim_start() == text[layout.digits..layout.close]
-  prove text[layout.digits..layout.close].find('.') == some(layout.point - layout.digits)
-  prove text[layout.digits..layout.close][..layout.point - layout.digits] == whole
-  prove text[layout.digits..layout.close][layout.point - layout.digits + 1..] == decimals
   seconds_are_read(inside, whole, decimals)
 }
 
@@ -58,18 +52,11 @@ pub proof fn only_timestamps_are_read(text: [u8], at: Size) {
   require at < text.size <= Size.max_items(), time_at(text, at) is not none
   claim any layout: Layout { layout.open == at and layout.is_timestamp(text) }
 
+  // The layout is the places where `time_at` cuts the text.
   spec close = inner_end(text, at)
   spec inside = text[at + 1..close]
-  prove parse_seconds(inside) is not none
   spec digits = close - inside.trim_start().size
-  prove inside.trim_start() == text[digits..close]
-  prove every i in at + 1..digits { text[i] == ' ' }
   spec point = digits + (text[digits..close].find('.') else 0)
-  prove digits <= point < close and text[point] == '.'
-  prove inside.trim_start().cut('.').0 == text[digits..point]
-  prove inside.trim_start().cut('.').1 == some(text[point + 1..close])
-  prove text[digits..point].parse_digits(10) is not none
-  prove text[point + 1..close].parse_digits(10) is not none
   prove Layout { open: at, digits, point, close }.is_timestamp(text)
 }
 

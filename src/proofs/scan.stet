@@ -12,6 +12,7 @@ proof fn same_marker_in_piece(
   require offset + piece.size == capture.size or is_settled(markers, piece, at)
   claim markers.longest_at(piece, at) == markers.longest_at(capture, offset + at)
 
+  // The same markers are there in both, so the same one is the longest.
   prove every index in 0..markers.list.size {
     markers.is_at(index, piece, at) == markers.is_at(index, capture, offset + at)
   }

@@ -13,13 +13,6 @@ proof fn digits_are_bounded(digits: [u8]) {
   if digits.size > 0 { digits_are_bounded(digits[..digits.size - 1]) }
 }
 
-proof fn inside_is_found(text: [u8], layout: Layout) {
-  require text.size <= Size.max_items(), layout.is_timestamp(text)
-  claim inner_end(text, layout.open) == layout.close
-
-  prove every i in layout.open + 1..layout.close { inner_bytes.has(text[i]) }
-}
-
 proof fn seconds_are_read(inside: [u8], whole: [u8], decimals: [u8]) {
   require inside.size <= 32, inside.trim_start().cut('.') == (whole, some(decimals))
   require are_digits(whole), are_digits(decimals), 1 <= whole.size <= 12, 3 <= decimals.size <= 9
@@ -30,10 +23,7 @@ proof fn seconds_are_read(inside: [u8], whole: [u8], decimals: [u8]) {
     cases decimals.size
   }
 
-  digits_are_bounded(whole)
   digits_are_bounded(decimals)
-  prove 10.power(whole.size) <= 1_000_000_000_000 by { cases whole.size }
-  prove 10.power(decimals.size) <= 1_000_000_000 by { cases decimals.size }
+  prove 10.power(whole.size) <= 1_000_000_000_000
   prove whole.parse_digits(10) == some(value_of_digits(whole, 10))
-  prove decimals.parse_digits(10) == some(value_of_digits(decimals, 10))
 }

@@ -232,6 +232,23 @@ test "a followed file's rows appear as it grows, and it mustn't shrink" with sce
   })
 }
 
+test "a file is followed through long silences, and bursts that take several reads" with scenarios {
+  with_tool(() => {
+    var capture = ""
+    write_file("live.log", capture)
+    process = start_command("{marker_options} -f live.log")
+    for _ in 0..3 {
+      capture.add("{night}{"U".repeat(70_000)}")
+      write_file("live.log", capture)
+      _ = tasks.sleep(1m)
+      expect process.exit_code() is none
+    }
+
+    process.signal(:int)
+    expect result_of(process) == CommandResult { stdout: model.output(night_markers, capture) }
+  })
+}
+
 test "following stops as soon as a row can't be written" with scenarios {
   with_tool(() => {
     process = start_command("{marker_options} -f night.log")

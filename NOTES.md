@@ -17,6 +17,9 @@
 4. An attempt with both a panic string and a ready string is classed by whichever came first.
 5. No boot is missed or made up: attempts begin at the listed banners, and nowhere else.
 6. No line noise in a capture can crash the tool.
+7. An attempt's elapsed time comes only from the timestamps that start in its own range.
+8. The printed rows, totals and pending lines say just what was found, for the markers that were
+   given.
 
 ## Other rules
 - A marker that lies wholly inside a longer one in the capture doesn't count. So with the panic
@@ -30,6 +33,8 @@
   running", even in a finished file.
 - Every marker whose beginning the capture ends with is pending, even for one byte. The bytes of a
   pending banner stay in the last attempt.
+- A pending marker is listed once, from the earliest place where it could begin. Banners come first,
+  then panic, hang and ready strings, each kind in the order given.
 - A whole marker at the capture's end counts, even if it may be part of a longer one that's pending.
 - An empty marker is refused, and so is one text given as two kinds. A repeated one counts once.
 - A timestamp may be anywhere in a line. It's `[`, any spaces, 1 to 12 digits, a point, 3 to 9
@@ -40,6 +45,7 @@
   the file shorter than what it has read, it finishes the table and exits with 2. On a pipe or a
   device it changes nothing.
 - When any other run gets one of those signals, it finishes the table for the bytes so far, says
-  that it was interrupted, and ends by that signal. A read error finishes the table too.
+  that it was interrupted, and ends by that signal. A read error finishes the table too. If
+  either comes before the first byte, no table is printed.
 - After a signal, finishing the table has no time limit, so it waits for a slow disk or a slow
   reader of its output. A second Ctrl-C ends the run at once, with the table unfinished.

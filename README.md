@@ -41,23 +41,48 @@ capture. NOTES.md has the finer rules, such as what happens when markers overlap
 
 ## What's proved
 These hold for any markers, and any capture of up to 256 TiB. They rely on the claims of
-extra/multi_search. Here a marker that's only a part of a longer one in the capture doesn't count.
-- The attempts begin at the first banner, are contiguous, never overlap, and end with the capture.
-  Each begins with a banner, and no other banner starts in the rest of it.
-- The attempts, with their outcomes and times, are the same however the capture is split into
-  reads. They're the ones that a plain scan of the whole capture finds, a byte at a time.
-- Only whole markers are matched. The pending markers are just those that the capture's end cuts off.
+extra/multi_search and std. Here a marker that's only a part of a longer one in the capture doesn't
+count.
+
+**The attempts** (src/rules.stet, src/timestamps.stet and `Splitter.finish`)
+- They begin at the first banner, are contiguous, never overlap, and end with the capture. Each
+  begins with a banner, and no other banner starts in the rest of it.
 - An attempt is classed by its first panic or ready string. With neither, it's "still running" if
   it's the last, and otherwise "reset before ready".
+- Its elapsed time runs from the first timestamp that starts in its range to the highest one there,
+  and it has none just when there's no such timestamp. All text in the timestamp format of NOTES.md
+  is read as its value in microseconds, and no other text is.
+- Only whole markers are matched. The pending markers are just those that the capture's end cuts
+  off. Each is listed once, from the earliest place where it's cut off.
+
+**The table** (src/layout.stet and src/pipeline.stet)
+- Its text is a numbered row for each of those attempts, totals that count those rows, and a line
+  for each pending marker.
+- Not a byte of it depends on how the capture is split into reads.
+- Between reads, fewer bytes are held back than the longest marker has, or than 32 if that's more.
+
+**The command** (src/main.stet)
+- The markers are just the texts in the parsed options, each of the kind that its option names.
+  They're refused as a conflict just when one text is given as two kinds.
+- Each piece of the table's text is written to standard output when it's made, and the run writes
+  nothing else there. If reading stops early after some bytes, the table is still finished, unless
+  a write fails.
+- A run's result is 0 only if reading ended without an error and the table's end was written.
 - No index or sum in this program's own code can go out of range.
 
-src/rules.stet and `Splitter.finish` state the first four.
+The proofs begin at the parsed options and at the chunks that `print_rows` is given, and end at the
+calls that write to standard output. They don't show that a run ends, or that valid markers always
+fit the search tables.
 
 ## What's only tested
-Reading a timestamp's digits and working out the elapsed time, the command line, reading and
-following the input, signals, and printing the table and its totals. The splitter is also compared
-with an independent model on generated markers and captures, and the built program is run on a
-gigabyte.
+- Parsing the command line, the error messages, and the exit code that the process ends with.
+- That the chunks are the capture's bytes, each once and in order, from a file, a pipe, a device or
+  a file that's followed.
+- What signals do, and that a failed read or a shrinking file is noticed. Reads are made to fail
+  after each byte of standard input, partway through a file, and on a real terminal that goes away.
+
+The whole command is also compared with an independent model, on generated options and captures,
+and the built program is run on a gigabyte. Its speed and its total memory were measured by hand.
 
 Two things are checked as it runs: that a capture is under 64 PiB, and that each marker in a row is
 one that the table has a name for.

@@ -232,6 +232,22 @@ test "a followed file's rows appear as it grows, and it mustn't shrink" with sce
   })
 }
 
+test "a followed file that's started over isn't read on from the old offset" with scenarios {
+  with_tool(() => {
+    write_file("live.log", "U-Boot Oops ")
+    process = start_command("{marker_options} -f live.log")
+    _ = tasks.sleep(2s)
+
+    // By the next poll, the new capture is already longer than the old one.
+    write_file("live.log", "U-Boot U-Boot login: U-Boot")
+    _ = tasks.sleep(2s)
+    if process.exit_code() is none { process.signal(:int) }
+    result = result_of(process)
+    expect result.stdout == model.output(night_markers, "U-Boot Oops ")
+    expect result.exit_code == 2
+  })
+}
+
 test "a file is followed through long silences, and bursts that take several reads" with scenarios {
   with_tool(() => {
     var capture = ""

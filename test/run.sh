@@ -64,3 +64,19 @@ follower=$!
 } < rows > out
 expect_text out '50,000 attempts in 350,000 bytes'
 wait $follower
+
+# A file that's started over while a slow reader holds up the table isn't read as one capture.
+for operand in restarted -; do
+  yes 'U-Boot Oops' | head -n 100000 > restarted
+  "$PROGRAM" -b U-Boot -p Oops -r login: $operand < restarted > rows 2> errors &
+  splitter=$!
+  {
+    read -r _heading
+    yes 'U-Boot login:' | head -n 100000 > restarted
+    tail -n 2
+  } < rows > out
+  expect_text out 'bytes: 0 ready'
+  status=0
+  wait $splitter || status=$?
+  [ $status = 2 ]
+done

@@ -1,0 +1,76 @@
+import sim
+import system { FakeDisk }
+
+with Fs, Disk, FileInfo, FileControl = FakeDisk.new()
+
+type Change = append | cut | start_over
+
+// No two runs of the logger write the same byte at the same offset.
+fn logged(run: Int, from: Int, to: Int) -> List<u8> {
+  List.filled_by(to - from, i => u8.wrap((from + i) % 251 + run))
+}
+
+fn any_size() -> Int { Sim.below(sim.one_of([3, 100, 20_000])) }
+
+// Returns what the file holds at first, and after each change.
+fn any_versions(changes: [Change]) -> List<List<u8>> {
+  var versions: List<List<u8>> = [logged(0, 0, any_size() + any_size())], run = 0
+  for change in changes {
+    had = versions[versions.size - 1]
+    if change is not :append { run += 1 }
+    versions.push(match change {
+      :append => had + logged(run, had.size, had.size + any_size())
+      :cut => copy had[..Sim.below(had.size + 1)]
+      :start_over => logged(run, 0, sim.one_of([any_size(), had.size, had.size + any_size()]))
+    })
+  }
+
+  versions
+}
+
+// The changes come at most a second apart, between polls or between the chunks of one poll.
+fn write_versions(versions: [List<u8>]) {
+  for version in versions {
+    _ = tasks.sleep(sim.one_of([0ms, 30ms, 250ms, 1s]))
+    Fs.write_file("live.log", version)
+  }
+}
+
+data Reading { bytes: List<u8> = [], has_failed: Bool = false }
+
+// Each chunk takes a while to handle, as when the table's reader is slow.
+fn read_slowly(follow_for: Duration?) -> Reading {
+  var reading = Reading {}
+  (if follow_for is some(duration) {
+    tasks.limit_waits(duration, () => follow("live.log", chunk => reading.add_slowly(chunk)))
+  } else {
+    read("live.log", chunk => reading.add_slowly(chunk))
+  }) catch _ {
+    reading.has_failed = true
+  }
+
+  reading
+}
+
+fn Reading.add_slowly(edit self, chunk: [u8]) {
+  @bytes.extend(chunk)
+  _ = tasks.sleep(70ms)
+}
+
+test "however a file changes as it's read, two captures are never mixed" (drawn: List<Change>) {
+  changes = drawn.first_items(4)
+  versions = any_versions(changes)
+  follow_for: Duration? = each(none, some(100ms), some(1s), some(10s))
+  Fs.write_file("live.log", versions[0])
+  (reading, _) = tasks.all(() => read_slowly(follow_for), () => write_versions(versions[1..]))
+
+  // What was read is the start of something that the file held, and success means all of it.
+  expect versions.any(version => version.starts_with(reading.bytes))
+  if not reading.has_failed {
+    expect versions.any(version => version.size == reading.bytes.size)
+    if follow_for == 10s { expect reading.bytes == versions[changes.size] }
+  }
+
+  // A file that only grows is never refused.
+  if changes.all(change => change is :append) { expect not reading.has_failed }
+}

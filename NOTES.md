@@ -41,11 +41,15 @@
   decimals and `]`, in at most 32 bytes. Decimals past the sixth are dropped.
 - An attempt with no timestamp has `-` for its elapsed time, and one with a single timestamp has 0.
 - `--follow` looks for new bytes five times a second, and stays with the file if it's renamed. At
-  SIGINT, SIGTERM or SIGHUP it reads what's left, finishes the table and exits with 0. If it finds
-  the file shorter than what it has read, it finishes the table and exits with 2. On a pipe or a
-  device it changes nothing.
-- When any other run gets one of those signals, it finishes the table for the bytes so far, says
-  that it was interrupted, and ends by that signal. A read error finishes the table too. If
-  either comes before the first byte, no table is printed.
+  SIGINT, SIGTERM or SIGHUP it reads what's left, finishes the table and exits with 0. On a pipe or
+  a device it changes nothing. It takes a file that reports no size, as in /proc, to be empty.
+- If a file is cut or started over while it's read, with or without `--follow`, the table is
+  finished for the bytes from before, and the exit code is 2. That's judged by the file's size and
+  by the last 4 KiB that were read, so a change that leaves those bytes in place isn't noticed.
+  Standard input is checked too if it's redirected from the start of a file, as by `< FILE`.
+- When a run that isn't following a file gets one of those signals, it finishes the table for the
+  bytes so far, says that it was interrupted, and ends by that signal. A read error finishes the
+  table too. If either comes before the first byte, no table is printed.
 - After a signal, finishing the table has no time limit, so it waits for a slow disk or a slow
-  reader of its output. A second Ctrl-C ends the run at once, with the table unfinished.
+  reader of its output. A second Ctrl-C ends the run at once, with the table unfinished. A run that
+  fails after a signal ends by that signal, in place of exit code 2 or 3.

@@ -78,8 +78,9 @@ fit the search tables.
 - Parsing the command line, the error messages, and the exit code that the process ends with.
 - That the chunks are the capture's bytes, each once and in order, from a file, a pipe, a device or
   a file that's followed.
-- What signals do, and that a failed read or a shrinking file is noticed. Reads are made to fail
+- What signals do, and that a failed read or a rewritten file is noticed. Reads are made to fail
   after each byte of standard input, partway through a file, and on a real terminal that goes away.
+  Files are appended to, cut and started over at generated moments.
 
 The whole command is also compared with an independent model, on generated options and captures,
 and the built program is run on a gigabyte. Its speed and its total memory were measured by hand.

@@ -2,14 +2,34 @@
 import io
 import tasks
 
-// A file that's being followed got shorter, so the offsets that were printed no longer fit it.
-pub data Truncated { name: Text }
+// The file no longer holds what was read from it, so its next bytes would be another capture's.
+pub data Changed { name: Text }
 
 const poll_interval = 200ms
 
+// A file that's started over can grow back between two reads, so its size isn't enough to go by.
+// This many of the last bytes that were read have to be there still.
+const compared_size = 4096
+
+// How far a file has been read, and the bytes just before there.
+type Bookmark { at: Size = 0, recent: List<u8> = [] }
+
 // Reads to the end of a file, a pipe or a device, or of standard input if there's no path.
 pub fn read<E>(path: Path?, handle: fn([u8]) fails E) {
-  for chunk in io.reader_or_stdin(path) { handle(chunk) }
+  opened: io.File? = if path is some(named) { io.open(named) } else { io.open_stdin() }
+  file = take opened else {
+    for chunk in io.stdin() { handle(chunk) }
+    return
+  }
+
+  // A file in /proc has no size, and reading it again may take new bytes from it, as from a pipe.
+  stat = file.stat()
+  if stat.kind is :file and stat.size > 0 {
+    var bookmark = Bookmark {}
+    bookmark.read_on(file, handle)
+  } else {
+    for chunk in file.reader() { handle(chunk) }
+  }
 }
 
 // Reads a file as it grows, until the task is canceled. What's in the file by then is all read.
@@ -22,16 +42,39 @@ pub fn follow<E>(path: Path, handle: fn([u8]) fails E) {
     return
   }
 
-  var at: Size = 0
+  var bookmark = Bookmark {}
   loop {
     is_last_round = tasks.is_canceled()
     tasks.uncanceled(forever, () => {
-      size = file.size()
-      if size < at { fail Truncated { name: file.name } }
-      while at < size and file.next_at(edit at) is some(chunk) { handle(chunk) }
+      bookmark.check(file)
+      if file.size() > bookmark.at { bookmark.read_on(file, handle) }
     })
 
     if is_last_round { return }
     _ = tasks.sleep(poll_interval)
   }
+}
+
+// Reads up to the size that the file has now.
+fn Bookmark.read_on<E>(edit self, file: io.File, handle: fn([u8]) fails E) {
+  var reader = file.reader(@at)
+  while next_chunk(edit reader) is some(chunk) {
+    // This comes after the read, so that it sees any change that came before the chunk.
+    @check(file)
+    @at = reader.position()
+    @recent.extend(chunk.last_items(compared_size))
+    @recent.remove_range(0, max(@recent.size - compared_size, 0))
+    handle(chunk)
+  }
+}
+
+fn Bookmark.check(self, file: io.File) {
+  if file.read_exact(@at - @recent.size, @recent.size) != @recent {
+    fail Changed { name: file.name }
+  }
+}
+
+// A Reader says that a file is busy when it finds that the file has got shorter.
+fn next_chunk(edit reader: io.Reader) -> List<u8>? {
+  reader.next() catch io.Error { reason: :busy, .. } { fail Changed { name: reader.name } }
 }

@@ -129,7 +129,7 @@ fn run(options: Options) {
     problem = match e {
       io.Error { reason: :canceled, .. } => "interrupted before the capture ended"
       io.Error(error) => "{error}"
-      capture.Truncated(file) => "\"{file.name}\": it got shorter while it was being followed"
+      capture.Changed(file) => "\"{file.name}\": it was cut or rewritten while it was being read"
       Failure(failure) => fail failure
     }
   }

@@ -228,7 +228,7 @@ test "a followed file's rows appear as it grows, and it mustn't shrink" with sce
     expect process.wait_for_exit(1s) == 2
     expect process.stdout().contains("2 attempts in 18 bytes")
     expect process.stderr()
-      == "bootsplit: \"live.log\": it got shorter while it was being followed\n"
+      == "bootsplit: \"live.log\": it was cut or rewritten while it was being read\n"
   })
 }
 

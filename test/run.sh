@@ -79,4 +79,5 @@ for operand in restarted -; do
   status=0
   wait $splitter || status=$?
   [ $status = 2 ]
+  expect_text errors 'it was cut or rewritten while it was being read'
 done

@@ -12,6 +12,11 @@ printf '\377\000\r\nBoot é\r\n---[ end panic\r\nBoot é\r\nroot# ' > capture
 expect_text out '2 attempts in 44 bytes: 1 ready, 1 panicked, 0 reset before ready, 0 still running'
 expect_text out 'banner "\nBoot é", panic "---[ end" at 13'
 
+# A marker needn't be UTF-8, as with this Latin-1 copyright sign.
+printf 'Boot \251 ok Boot \251 ' > capture
+"$PROGRAM" --banner "$(printf 'Boot \251')" --ready ok capture > out
+expect_text out '2 attempts in 17 bytes: 1 ready, 0 panicked, 0 reset before ready, 1 still running'
+
 # A pipe that delivers a banner in two reads.
 { printf 'U-Boot U-'; sleep 0.2; printf 'Boot U-B'; } | "$PROGRAM" -b U-Boot > out
 expect_text out '2 attempts in 17 bytes'

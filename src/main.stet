@@ -47,11 +47,21 @@ spec fn Options.texts_of(self, kind: Kind) -> [MarkerText] {
   }
 }
 
-// The markers are just the texts that were given, each as the kind that its option names.
+// The marker is the bytes that were typed for an option of its kind.
+spec fn is_typed_as(marker: Marker, kind: Kind, text: Str) -> Bool {
+  marker.kind == kind and marker.text.bytes == system.raw_name_bytes(text)
+}
+
+// The markers are just the ones that were typed.
 spec fn Options.lists(self, markers: [Marker]) -> Bool {
-  (every marker in markers { @texts_of(marker.kind).has(marker.text) }) and every kind: Kind {
-    every text in @texts_of(kind) { markers.has(Marker { kind, text }) }
-  }
+  (every marker in markers {
+    any text in @texts_of(marker.kind) { is_typed_as(marker, marker.kind, text) }
+  })
+    and every kind: Kind {
+      every text in @texts_of(kind) {
+        any marker in markers { is_typed_as(marker, kind, text) }
+      }
+    }
 }
 
 fn markers_from(options: Options) -> Markers {

@@ -366,3 +366,16 @@ test "line noise anywhere in a capture gives the model's table" (noise: List<(u8
       == CommandResult { stdout: model.output(night_markers, capture) }
   })
 }
+
+test "a marker of any kind may have any bytes that an argument can" (drawn: List<u8>)
+    with scenarios {
+  with_tool(() => {
+    tail = drawn.filter(byte => byte != 0)
+    typed = system.decode_file_name(tail)
+    options = shlex.join(["-bB{typed}", "-pP{typed}", "--hang=H{typed}", "-rR{typed}"])
+    capture = ["B", "P", "B", "H", "R"].flat_map(letter => concat([letter, tail, [u8(0)]]))
+    expect run_command(options, input: capture).stdout.ends_with(
+      ": 1 ready, 1 panicked, 0 reset before ready, 0 still running (1 with a hang string)\n"
+    )
+  })
+}

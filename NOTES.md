@@ -37,6 +37,7 @@
   then panic, hang and ready strings, each kind in the order given.
 - A whole marker at the capture's end counts, even if it may be part of a longer one that's pending.
 - An empty marker is refused, and so is one text given as two kinds. A repeated one counts once.
+- A marker needn't be UTF-8. If it isn't, the table shows each of its non-ASCII bytes as in `\xa9`.
 - A timestamp may be anywhere in a line. It's `[`, any spaces, 1 to 12 digits, a point, 3 to 9
   decimals and `]`, in at most 32 bytes. Decimals past the sixth are dropped.
 - An attempt with no timestamp has `-` for its elapsed time, and one with a single timestamp has 0.

@@ -4,7 +4,7 @@ import ./markers { Marker }
 import ./report
 import ./splitter { Pending }
 
-spec fn escaped(point: Int) -> [u8] {
+pub spec fn escaped(point: Int) -> [u8] {
   code = u32.of(point) else return []
   char = Char.of(code) else return []
   if char == '\n' { return `\n` }
@@ -13,12 +13,25 @@ spec fn escaped(point: Int) -> [u8] {
   if char.is_unsafe_to_print() { "\\u\{{Int(char).hex(1)}}" } else { "{char}" }
 }
 
-pub spec fn quoted(text: [u8]) -> [u8] { utf8_chars(text).flat_map(point => escaped(point)) }
+pub spec fn quoted_text(text: [u8]) -> [u8] { utf8_chars(text).flat_map(point => escaped(point)) }
+
+spec fn escaped_byte(byte: u8) -> [u8] {
+  if byte < 0x80 { escaped(byte) } else { "\\x{Int(byte).hex(2)}" }
+}
+
+// A marker that isn't UTF-8 is shown byte by byte.
+pub spec fn quoted_bytes(text: [u8]) -> [u8] { text.flat_map(byte => escaped_byte(byte)) }
 
 // A marker's kind and its quoted text.
 pub spec fn label(marker: Marker) -> [u8] {
   opaque
-  marker.kind.name.bytes + " \"" + quoted(marker.text.bytes) + "\""
+  quoted = if marker.text.utf8() is none {
+    quoted_bytes(marker.text)
+  } else {
+    quoted_text(marker.text)
+  }
+
+  marker.kind.name.bytes + " \"" + quoted + "\""
 }
 
 pub spec fn name(markers: [Marker], sighting: Sighting) -> [u8] {

@@ -9,19 +9,22 @@ import sockets
 import system
 import tasks
 import ./capture
-import ./markers { Kind, Marker, MarkerText, Markers }
+import ./markers { Kind, Marker, Markers }
 import ./pipeline { Pipeline }
 import ./report
+
+// A marker as std/cli gives it, with any bytes that aren't UTF-8 escaped.
+type Argument = Text where system.raw_name_bytes(it).size > 0, "can't be empty"
 
 // Splits a serial console capture into boot attempts, and says how each one ended. Each TEXT is
 // matched exactly, and each of those options can be given many times.
 data Options {
-  file: cli.FileOrDash?,      // the capture, or else standard input
-  banners: List<MarkerText>,  // a bootloader banner, which begins an attempt
-  panics: List<MarkerText>,   // a string that shows a panic
-  hangs: List<MarkerText>,    // a string that shows a hang
-  readies: List<MarkerText>,  // a string that shows that the board is ready
-  follow: Bool,               // keep reading FILE as it grows, until Ctrl-C
+  file: cli.FileOrDash?,    // the capture, or else standard input
+  banners: List<Argument>,  // a bootloader banner, which begins an attempt
+  panics: List<Argument>,   // a string that shows a panic
+  hangs: List<Argument>,    // a string that shows a hang
+  readies: List<Argument>,  // a string that shows that the board is ready
+  follow: Bool,             // keep reading FILE as it grows, until Ctrl-C
 }
   where banners.size > 0, "at least one --banner is required",
     not follow or (file is some(named) and named.file() is not none), "--follow needs a FILE"
@@ -38,7 +41,7 @@ Options is cli.Cli {
 // The ways that a run can fail. Each one holds the message for the user.
 type Failure = bad_markers(Text) | read_failed(Text) | write_failed(Text)
 
-spec fn Options.texts_of(self, kind: Kind) -> [MarkerText] {
+spec fn Options.texts_of(self, kind: Kind) -> [Argument] {
   match kind {
     :banner => @banners
     :panic => @panics
@@ -49,7 +52,7 @@ spec fn Options.texts_of(self, kind: Kind) -> [MarkerText] {
 
 // The marker is the bytes that were typed for an option of its kind.
 spec fn is_typed_as(marker: Marker, kind: Kind, text: Str) -> Bool {
-  marker.kind == kind and marker.text.bytes == system.raw_name_bytes(text)
+  marker.kind == kind and marker.text == system.raw_name_bytes(text)
 }
 
 // The markers are just the ones that were typed.
@@ -64,13 +67,17 @@ spec fn Options.lists(self, markers: [Marker]) -> Bool {
     }
 }
 
+fn typed_marker(kind: Kind, text: Argument) -> Marker {
+  Marker { kind, text: system.raw_name_bytes(text) }
+}
+
 fn markers_from(options: Options) -> Markers {
   claim if succeeds { options.lists(result.list) }
 
-  given = options.banners.map(text => Marker { kind: :banner, text })
-    + options.panics.map(text => Marker { kind: :panic, text })
-    + options.hangs.map(text => Marker { kind: :hang, text })
-    + options.readies.map(text => Marker { kind: :ready, text })
+  given = options.banners.map(text => typed_marker(:banner, text))
+    + options.panics.map(text => typed_marker(:panic, text))
+    + options.hangs.map(text => typed_marker(:hang, text))
+    + options.readies.map(text => typed_marker(:ready, text))
   Markers.new(given) catch e {
     fail Failure.bad_markers(match e {
       markers.Conflict(both) =>

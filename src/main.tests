@@ -304,7 +304,7 @@ fn any_options_for(markers: [Marker]) -> Text {
         :ready => sim.one_of(["-r ", "--ready ", "--ready="])
       }
 
-      "{name}{shlex.join([marker.text])}"
+      "{name}{shlex.join([system.decode_file_name(marker.text)])}"
     })
     .join(" ")
 }

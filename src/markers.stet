@@ -3,7 +3,8 @@ import extra/multi_search
 
 pub type Kind = banner | panic | hang | ready
 
-pub type MarkerText = Text where it.size > 0, "can't be empty"
+// A console may print any bytes, so a marker needn't be UTF-8.
+pub type MarkerText = List<u8> where it.size > 0
 
 pub data Marker { kind: Kind, text: MarkerText }
 
@@ -29,7 +30,7 @@ pub spec fn have_different_texts(markers: [Marker]) -> Bool {
 
 // All of this marker is in the text at `at`.
 pub spec fn Markers.is_at(self, index: Int, text: [u8], at: Int) -> Bool {
-  0 <= index < @list.size and appears_at(text, @list[index].text.bytes, at)
+  0 <= index < @list.size and appears_at(text, @list[index].text, at)
 }
 
 pub spec fn Markers.has_none_at(self, text: [u8], at: Int) -> Bool {
@@ -75,7 +76,7 @@ pub fn Markers.new(given: [Marker]) -> Markers {
 }
 
 fn compile(list: [Marker]) -> multi_search.Searcher? {
-  multi_search.compile(list.map(marker => marker.text.bytes), :longest, ignore_case: false)
+  multi_search.compile(list.map(marker => marker.text[..]), :longest, ignore_case: false)
 }
 
 // Returns the index of the longest marker that starts exactly at `at`.
@@ -132,7 +133,7 @@ pub fn Marker.cut_off_start(self, text: [u8]) -> Size {
   claim every at in 0..result { not @is_cut_off_at(text, at) }
 
   for at in max(text.size - @text.size + 1, 0)..text.size {
-    if @text.bytes.starts_with(text[at..]) { return at }
+    if @text.starts_with(text[at..]) { return at }
   }
 
   text.size

@@ -13,7 +13,7 @@ fn occurrences(markers: [Marker], capture: [u8]) -> List<Occurrence> {
   for start in 0..capture.size {
     for marker in markers {
       end = start + marker.text.size
-      if end <= capture.size and capture[start..end] == marker.text.bytes {
+      if end <= capture.size and capture[start..end] == marker.text {
         all.push(Occurrence { marker, start, end })
       }
     }
@@ -77,7 +77,7 @@ pub fn pending(markers: [Marker], capture: [u8]) -> List<(Marker, Int)> {
   var all = List<(Marker, Int)>()
   for marker in markers {
     for size in reverse 1..marker.text.size {
-      if capture.ends_with(marker.text.bytes[..size]) {
+      if capture.ends_with(marker.text[..size]) {
         all.push((marker, size))
         break
       }
@@ -88,7 +88,7 @@ pub fn pending(markers: [Marker], capture: [u8]) -> List<(Marker, Int)> {
 }
 
 // This leaves out escapes, so it only suits plain text.
-fn label(marker: Marker) -> Text { "{marker.kind.name} \"{marker.text}\"" }
+fn label(marker: Marker) -> Text { "{marker.kind.name} \"{marker.text.utf8_lossy()}\"" }
 
 fn line(number: Str, start: Str, end: Str, time: Str, outcome: Str, seen: Str) -> Text {
   numbers = "{number.pad_start(7)}  {start.pad_start(10)}  {end.pad_start(10)}"

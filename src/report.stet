@@ -135,20 +135,54 @@ fn pending_line(pending: Pending, capture_size: Size) -> Text {
 pub fn label(marker: Marker) -> Text {
   claim result.bytes == layout.label(marker)
 
-  var out = "{marker.kind.name} \""
-  for char in marker.text.chars {
-    invariant out.bytes + layout.quoted(_rest.bytes) + "\"" == layout.label(marker)
-
-    match char {
-      '\n' => out.add(`\n`)
-      '\r' => out.add(`\r`)
-      '"' | '\\' => out.add("\\{char}")
-      _ if char.is_unsafe_to_print() => out.add("\\u\{{Int(char).hex(1)}}")
-      else => out.push_char(char)
-    }
+  quoted = if marker.text.utf8() is some(text) {
+    quote_text(text)
+  } else {
+    quote_bytes(marker.text)
   }
 
-  out + "\""
+  "{marker.kind.name} \"{quoted}\""
+}
+
+fn quote_text(text: Str) -> Text {
+  claim result.bytes == layout.quoted_text(text.bytes)
+
+  var out = ""
+  for char in text.chars {
+    invariant out.bytes + layout.quoted_text(_rest.bytes) == layout.quoted_text(text.bytes)
+
+    add_escaped(char, edit out)
+  }
+
+  out
+}
+
+fn quote_bytes(bytes: [u8]) -> Text {
+  claim result.bytes == layout.quoted_bytes(bytes)
+
+  var out = ""
+  for index, byte in bytes {
+    invariant out.bytes == layout.quoted_bytes(bytes[..index])
+
+    if byte < 0x80 { add_escaped(Char(byte), edit out) } else { out.add("\\x{Int(byte).hex(2)}") }
+  }
+
+  out
+}
+
+fn add_escaped(char: Char, edit out: Text) {
+  claim out.bytes == (old out).bytes + layout.escaped(Int(char))
+
+  match char {
+    '\n' => out.add(`\n`)
+    '\r' => out.add(`\r`)
+    '"' | '\\' => out.add("\\{char}")
+    _ if char.is_unsafe_to_print() => out.add("\\u\{{Int(char).hex(1)}}")
+    else => out.push_char(char)
+  }
 }
 
 expect label(Marker { kind: :ready, text: "\r\n\"é\\\u{1b}" }) == `ready "\r\n\"é\\\u{1b}"`
+
+expect label(Marker { kind: :banner, text: [0xa9, ' ', '\n', 0xc3, 0xa9] })
+  == `banner "\xa9 \n\xc3\xa9"`

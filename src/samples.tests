@@ -12,7 +12,9 @@ pub fn any_markers() -> List<Marker> {
   var markers = List<Marker>()
   for kind in [Kind.banner, :banner, :panic, :panic, :hang, :ready, :ready] {
     text = any_word(1 + Sim.below(4))
-    if not markers.any(marker => marker.text == text) { markers.push(Marker { kind, text }) }
+    if not markers.any(marker => marker.text == text) {
+      markers.push(Marker { kind, text: text.bytes })
+    }
   }
 
   markers

@@ -16,6 +16,7 @@ expect_text out 'banner "\nBoot é", panic "---[ end" at 13'
 printf 'Boot \251 ok Boot \251 ' > capture
 "$PROGRAM" --banner "$(printf 'Boot \251')" --ready ok capture > out
 expect_text out '2 attempts in 17 bytes: 1 ready, 0 panicked, 0 reset before ready, 1 still running'
+expect_text out 'banner "Boot \xa9", ready "ok" at 7'
 
 # A pipe that delivers a banner in two reads.
 { printf 'U-Boot U-'; sleep 0.2; printf 'Boot U-B'; } | "$PROGRAM" -b U-Boot > out

@@ -74,6 +74,10 @@ fn typed_marker(kind: Kind, text: Argument) -> Marker {
 fn markers_from(options: Options) -> Markers {
   claim if succeeds { options.lists(result.list) }
 
+  // The only reasons to refuse markers are those of `Markers.new`, for the ones that were typed.
+  claim before Markers.new(given) { options.lists(given) }
+  claim fails == (Markers.new failed _)
+
   given = options.banners.map(text => typed_marker(:banner, text))
     + options.panics.map(text => typed_marker(:panic, text))
     + options.hangs.map(text => typed_marker(:hang, text))
@@ -130,6 +134,11 @@ fn run(options: Options) {
   // Only the pipeline's text is printed, and none of that is dropped.
   claim never uses Stdout except [print_rows, print_rest]
   claim never uses Pipeline.push except [print_rows]
+
+  // The table ends once, and nothing is printed after that or after a write that failed.
+  claim before print_rows(_, _) { print_rest never called and print_rows never failed _ }
+  claim before print_rest(_) { print_rows never failed _ }
+  claim print_rest.calls.size <= 1
 
   // However reading ends, the table of any bytes is finished, unless it can't be written.
   claim print_rest called

@@ -85,6 +85,14 @@ test "markers that make no sense are refused" with scenarios {
   })
 }
 
+test "markers that would need over 4 GB of tables are refused" with scenarios {
+  with_tool(() => {
+    every_byte = system.decode_file_name(List.filled_by(255, i => u8(i + 1)))
+    expect run_command(shlex.join(["-b", every_byte.repeat(17_000)]))
+      == refusal("the markers are too long to search for")
+  })
+}
+
 test "a capture that can't be read is refused" with scenarios {
   with_tool(() => {
     expect run_command("-b x missing") == refusal(`"missing": no such file or folder`)

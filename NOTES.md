@@ -1,6 +1,11 @@
 # Notes
 
 ## Open questions
+- **Should a longer marker hide one that's inside it?** SPEC.md doesn't say, and today it does. That
+  suits the panic string `BUG:` with the hang string `BUG: soft lockup`. But with the panic string
+  `Kernel panic` and the hang string `Kernel panic - not syncing: hung_task`, a boot that dies that
+  way is "reset before ready" and not "panicked". The alternative is that a hang string hides
+  nothing.
 - **What does a hang string do to the outcome?** SPEC.md has the tool look for hang strings, but
   none of its four outcomes is "hung", and it classes attempts "by panic or ready strings". So a
   hang string is shown in the attempt's row and counted in the totals, and decides nothing: a board

@@ -29,10 +29,13 @@ It prints:
   `--panic='---[ end'`.
 - **Input.** It reads a file, a pipe or a device, or standard input if none is named. With
   `--follow`, it keeps reading a file as it grows. Each row is printed when its attempt ends, and
-  Ctrl-C prints the last row and the totals.
+  Ctrl-C prints the last row and the totals. If the file is cut or started over, the table ends
+  there, with an error. It doesn't set up a serial port, so run `stty raw -echo` on one first. Don't
+  send the table to the file that's being followed, since the banners in its rows would count.
 - **The table.** START and END are byte offsets from 0, and END isn't included. ELAPSED runs from
   the attempt's first timestamp to its highest. SEEN has the banner, and the first panic, hang and
-  ready string. A hang string doesn't change the outcome.
+  ready string. A hang string decides no outcome. But a marker inside a longer one doesn't count,
+  so don't give a hang string that has a panic string in it, unless those aren't panics to you.
 - **Exit codes.** 0 means that the capture was read, however its boots ended. 2 means a wrong
   option or a capture that couldn't all be read, and 3 that the table couldn't be written.
 
@@ -62,13 +65,13 @@ count.
 - Between reads, fewer bytes are held back than the longest marker has, or than 32 if that's more.
 
 **The command** (src/main.stet)
-- The markers are just the texts in the parsed options, each of the kind that its option names.
+- The markers are just the bytes in the parsed options, each of the kind that its option names.
   They're refused as a conflict just when one text is given as two kinds.
 - Each piece of the table's text is written to standard output when it's made, and the run writes
   nothing else there. If reading stops early after some bytes, the table is still finished, unless
-  a write fails.
-- A run's result is 0 only if reading ended without an error and the table's end was written.
-- No index or sum in this program's own code can go out of range.
+  a write fails. It's finished only once, and nothing more is written after that or a failed write.
+- A run's result is 0 only if reading ended without an error and the whole table was written.
+- No index or sum in this program's own code can go out of range, apart from the counts of attempts.
 
 The proofs begin at the parsed options and at the chunks that `print_rows` is given, and end at the
 calls that write to standard output. They don't show that a run ends, or that valid markers always
@@ -85,5 +88,5 @@ fit the search tables.
 The whole command is also compared with an independent model, on generated options and captures,
 and the built program is run on a gigabyte. Its speed and its total memory were measured by hand.
 
-Two things are checked as it runs: that a capture is under 64 PiB, and that each marker in a row is
-one that the table has a name for.
+Three things are checked as it runs: that a capture is under 64 PiB, that the counts of attempts
+don't overflow, and that each marker in a row is one that the table has a name for.

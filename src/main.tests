@@ -76,6 +76,17 @@ test "a capture with no banner has no table" with scenarios {
   })
 }
 
+// NOTES.md asks the owner whether this is wanted.
+test "a panic string that's only a part of a hang string isn't a panic" with scenarios {
+  with_tool(() => {
+    options = "-b U-Boot -p 'Kernel panic' --hang 'Kernel panic - not syncing: hung_task'"
+    result = run_command(options, input: "U-Boot Kernel panic - not syncing: hung_task U-Boot")
+    expect result.stdout.ends_with(
+      ": 0 ready, 0 panicked, 1 reset before ready, 1 still running (1 with a hang string)\n"
+    )
+  })
+}
+
 test "markers that make no sense are refused" with scenarios {
   with_tool(() => {
     expect run_command("-r ok").stderr.contains("at least one --banner is required")

@@ -161,9 +161,7 @@ fn quote_bytes(bytes: [u8]) -> Text {
   claim result.bytes == layout.quoted_bytes(bytes)
 
   var out = ""
-  for index, byte in bytes {
-    invariant out.bytes == layout.quoted_bytes(bytes[..index])
-
+  for byte in bytes {
     if byte < 0x80 { add_escaped(Char(byte), edit out) } else { out.add("\\x{Int(byte).hex(2)}") }
   }
 

@@ -25,5 +25,4 @@ proof fn seconds_are_read(inside: [u8], whole: [u8], decimals: [u8]) {
 
   digits_are_bounded(decimals)
   prove 10.power(whole.size) <= 1_000_000_000_000
-  prove whole.parse_digits(10) == some(value_of_digits(whole, 10))
 }

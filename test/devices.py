@@ -1,0 +1,48 @@
+#!/usr/bin/env python3
+# Has the built program, $PROGRAM, read real devices that report an end.
+import os
+import pty
+import subprocess
+
+COMMAND = [os.environ["PROGRAM"], "-b", "U-Boot", "-p", "Kernel panic", "-r", "login:"]
+WAYS = ["standard input", "by name", "followed"]
+NOISY = b"U-Boot\nlogin:\n\x04U-Boot\nKernel panic\n"
+
+FIRST_BOOT = """\
+ATTEMPT       START         END       ELAPSED  OUTCOME             SEEN
+      1           0          14             -  ready               banner "U-Boot", ready "login:" at 7
+
+1 attempt in 14 bytes: 1 ready, 0 panicked, 0 reset before ready, 0 still running
+"""
+
+
+def start(way, device, name):
+    operands = {"standard input": [], "by name": [name], "followed": ["--follow", name]}[way]
+    return subprocess.Popen(
+        COMMAND + operands,
+        stdin=device if way == "standard input" else subprocess.DEVNULL,
+        stdout=subprocess.PIPE,
+        stderr=subprocess.PIPE,
+        bufsize=0,
+    )
+
+
+def result_of(tool):
+    try:
+        table, errors = tool.communicate(timeout=20)
+    finally:
+        tool.kill()
+    return tool.returncode, table.decode(), errors.decode()
+
+
+# A port that's left in line mode takes 0x04 at the start of a line for the end of its input.
+for way in WAYS:
+    board, console = pty.openpty()
+    name = os.ttyname(console)
+    os.write(board, NOISY)
+    result = result_of(start(way, console, name))
+    message = (
+        f'bootsplit: "{way if way == "standard input" else name}": the device stopped giving input,'
+        " and a serial port needs `stty raw -echo` first\n"
+    )
+    assert result == (2, FIRST_BOOT, message), (way, result)

@@ -376,6 +376,35 @@ test "any options and any capture print the model's table" (source: Source, size
   })
 }
 
+type DeviceSource = named | followed | redirected | terminal
+
+// Runs the tool on a device that gives the capture and then reports an end.
+fn run_on_device(source: DeviceSource, options: Str, capture: [u8]) -> CommandResult {
+  write_file("/dev/ttyS0", capture)
+  match source {
+    :named => run_command("{options} /dev/ttyS0")
+    :followed => run_command("{options} -f /dev/ttyS0")
+    :redirected => {
+      // The simulated /dev/stdin isn't linked to the input, but it's a device like all of /dev.
+      write_file("/dev/stdin", "")
+      run_command(options, input: capture)
+    }
+    :terminal => run_command(options, input: capture, has_terminal: true)
+  }
+}
+
+test "a device's end is only a success before its first byte" (source: DeviceSource, size: u8)
+    with scenarios {
+  with_tool(() => {
+    markers = samples.any_markers()
+    capture = samples.any_capture(size % 30)
+    result = run_on_device(source, any_options_for(markers), capture)
+    expect result.stdout == model.output(markers, capture)
+    expect result.exit_code == if capture.is_empty() { 0 } else { 2 }
+    expect result.stderr.contains("the device stopped giving input") == not capture.is_empty()
+  })
+}
+
 test "line noise anywhere in a capture gives the model's table" (noise: List<(u8, u8)>)
     with scenarios {
   with_tool(() => {

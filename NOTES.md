@@ -25,6 +25,7 @@
 7. An attempt's elapsed time comes only from the timestamps that start in its own range.
 8. The printed rows, totals and pending lines say just what was found, for the markers that were
    given.
+9. Once a serial port has given a byte, the run never exits with 0 because the port reported an end.
 
 ## Other rules
 - A marker that lies wholly inside a longer one in the capture doesn't count. So with the panic
@@ -53,6 +54,8 @@
   finished for the bytes from before, and the exit code is 2. That's judged by the file's size and
   by the last 4 KiB that were read, so a change that leaves those bytes in place isn't noticed.
   Standard input is checked too if it's redirected from the start of a file, as by `< FILE`.
+- A character device's end is judged the same way whether the device is named, followed or on
+  standard input. In a file, a pipe or a raw port, 0x04 is an ordinary byte.
 - When a run that isn't following a file gets one of those signals, it finishes the table for the
   bytes so far, says that it was interrupted, and ends by that signal. A read error finishes the
   table too. If either comes before the first byte, no table is printed.

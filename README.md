@@ -30,8 +30,13 @@ It prints:
 - **Input.** It reads a file, a pipe or a device, or standard input if none is named. With
   `--follow`, it keeps reading a file as it grows. Each row is printed when its attempt ends, and
   Ctrl-C prints the last row and the totals. If the file is cut or started over, the table ends
-  there, with an error. It doesn't set up a serial port, so run `stty raw -echo` on one first. Don't
-  send the table to the file that's being followed, since the banners in its rows would count.
+  there, with an error. Don't send the table to the file that's being followed, since the banners in
+  its rows would count.
+- **Serial ports.** It doesn't set one up, so run `stty raw -echo` on it first. Otherwise the port
+  can take a 0x04 byte of line noise for the end of its input. When a character device reports an
+  end, even by Ctrl-D at a terminal, the table is finished for the bytes so far, and the exit code
+  is 2. But a device that ends before its first byte, as /dev/null does, is an empty capture, with
+  exit code 0. Nor can it tell why a pipe ended, so name the port in place of piping it from `cat`.
 - **The table.** START and END are byte offsets from 0, and END isn't included. ELAPSED runs from
   the attempt's first timestamp to its highest. SEEN has the banner, and the first panic, hang and
   ready string. A hang string decides no outcome. But a marker inside a longer one doesn't count,
@@ -81,6 +86,7 @@ fit the search tables.
 - Parsing the command line, the error messages, and the exit code that the process ends with.
 - That the chunks are the capture's bytes, each once and in order, from a file, a pipe, a device or
   a file that's followed.
+- That a device's end is an error after its first byte, on simulated devices and real terminals.
 - What signals do, and that a failed read or a rewritten file is noticed. Reads are made to fail
   after each byte of standard input, partway through a file, and on a real terminal that goes away.
   Files are appended to, cut and started over at generated moments.

@@ -5,6 +5,9 @@ import tasks
 // The file no longer holds what was read from it, so its next bytes would be another capture's.
 pub data Changed { name: Text }
 
+// A device gave some bytes and then reported an end. A serial port has none, so the rest was lost.
+pub data DeviceStopped { name: Text }
+
 const poll_interval = 200ms
 
 // A file that's started over can grow back between two reads, so its size isn't enough to go by.
@@ -18,7 +21,9 @@ type Bookmark { at: Size = 0, recent: List<u8> = [] }
 pub fn read<E>(path: Path?, handle: fn([u8]) fails E) {
   opened: io.File? = if path is some(named) { io.open(named) } else { io.open_stdin() }
   file = take opened else {
-    for chunk in io.stdin() { handle(chunk) }
+    // A terminal is known for a device even on a system that has no /dev/stdin.
+    is_device = Terminal.is_terminal(:input) or io.stat("/dev/stdin")?.kind is some(:char_device)
+    read_stream(io.stdin(), is_device, handle)
     return
   }
 
@@ -28,17 +33,18 @@ pub fn read<E>(path: Path?, handle: fn([u8]) fails E) {
     var bookmark = Bookmark {}
     bookmark.read_on(file, handle)
   } else {
-    for chunk in file.reader() { handle(chunk) }
+    read_stream(file.reader(), stat.kind is :char_device, handle)
   }
 }
 
 // Reads a file as it grows, until the task is canceled. What's in the file by then is all read.
 pub fn follow<E>(path: Path, handle: fn([u8]) fails E) {
   file = io.open(path)
+  stat = file.stat()
 
   // A pipe or a device waits for its next bytes by itself.
-  if file.stat().kind is not :file {
-    for chunk in file.into_reader() { handle(chunk) }
+  if stat.kind is not :file {
+    read_stream(file.into_reader(), stat.kind is :char_device, handle)
     return
   }
 
@@ -53,6 +59,12 @@ pub fn follow<E>(path: Path, handle: fn([u8]) fails E) {
     if is_last_round { return }
     _ = tasks.sleep(poll_interval)
   }
+}
+
+// Reads in order, until the input reports an end.
+fn read_stream<E>(take reader: io.Reader, is_device: Bool, handle: fn([u8]) fails E) {
+  while reader.next() is some(chunk) { handle(chunk) }
+  if is_device and reader.position() > 0 { fail DeviceStopped { name: reader.name } }
 }
 
 // Reads up to the size that the file has now.

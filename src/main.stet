@@ -156,6 +156,8 @@ fn run(options: Options) {
       io.Error { reason: :canceled, .. } => "interrupted before the capture ended"
       io.Error(error) => "{error}"
       capture.Changed(file) => "\"{file.name}\": it was cut or rewritten while it was being read"
+      capture.DeviceStopped(device) => "\"{device.name}\": the device stopped giving input, "
+        + "and a serial port needs `stty raw -echo` first"
       Failure(failure) => fail failure
     }
   }

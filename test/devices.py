@@ -2,7 +2,9 @@
 # Has the built program, $PROGRAM, read real devices that report an end.
 import os
 import pty
+import signal
 import subprocess
+import tty
 
 COMMAND = [os.environ["PROGRAM"], "-b", "U-Boot", "-p", "Kernel panic", "-r", "login:"]
 WAYS = ["standard input", "by name", "followed"]
@@ -14,6 +16,8 @@ ATTEMPT       START         END       ELAPSED  OUTCOME             SEEN
 
 1 attempt in 14 bytes: 1 ready, 0 panicked, 0 reset before ready, 0 still running
 """
+
+NO_BOOTS = "0 attempts in 0 bytes: no banner was found\n"
 
 
 def start(way, device, name):
@@ -46,3 +50,25 @@ for way in WAYS:
         " and a serial port needs `stty raw -echo` first\n"
     )
     assert result == (2, FIRST_BOOT, message), (way, result)
+
+# A device that ends before its first byte is an empty capture.
+for way in WAYS:
+    board, console = pty.openpty()
+    os.write(board, b"\x04" + NOISY)
+    result = result_of(start(way, console, os.ttyname(console)))
+    assert result == (0, NO_BOOTS, ""), (way, result)
+
+    result = result_of(start(way, subprocess.DEVNULL, os.devnull))
+    assert result == (0, NO_BOOTS, ""), (way, result)
+
+# On a raw port, 0x04 is an ordinary byte. The third banner ends the boot that follows it.
+for way in WAYS:
+    board, console = pty.openpty()
+    tty.setraw(console)
+    os.write(board, NOISY + b"U-Boot\n" + b" " * 32)
+    tool = start(way, console, os.ttyname(console))
+    rows = [tool.stdout.readline().split()[:5] for _ in range(3)]
+    tool.terminate()
+    result = result_of(tool)
+    assert rows[2] == b"2 15 35 - panicked".split(), (way, rows)
+    assert result[0] == -signal.SIGTERM, (way, result)

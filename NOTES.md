@@ -26,6 +26,7 @@
 8. The printed rows, totals and pending lines say just what was found, for the markers that were
    given.
 9. Once a serial port has given a byte, the run never exits with 0 because the port reported an end.
+10. The tool never writes its table into the file that it's reading.
 
 ## Other rules
 - A marker that lies wholly inside a longer one in the capture doesn't count. So with the panic
@@ -56,6 +57,12 @@
   Standard input is checked too if it's redirected from the start of a file, as by `< FILE`.
 - A character device's end is judged the same way whether the device is named, followed or on
   standard input. In a file, a pipe or a raw port, 0x04 is an ordinary byte.
+- A regular file that's both the capture and standard output is refused under any name or link, with
+  or without `--follow`, and on standard input too. A terminal, a pipe or a device may be both.
+- The refusal's message goes to standard error, even if that's the capture too, as after `2>&1`.
+- It learns what its streams are from /dev/stdin and /dev/stdout. On a system that lacks those, it
+  can't see that the output is the capture, and on standard input only a terminal counts as a
+  device. If they're there but can't be looked at, as for a path of over 4 KiB, the exit code is 2.
 - When a run that isn't following a file gets one of those signals, it finishes the table for the
   bytes so far, says that it was interrupted, and ends by that signal. A read error finishes the
   table too. If either comes before the first byte, no table is printed.

@@ -30,8 +30,10 @@ It prints:
 - **Input.** It reads a file, a pipe or a device, or standard input if none is named. With
   `--follow`, it keeps reading a file as it grows. Each row is printed when its attempt ends, and
   Ctrl-C prints the last row and the totals. If the file is cut or started over, the table ends
-  there, with an error. Don't send the table to the file that's being followed, since the banners in
-  its rows would count.
+  there, with an error.
+- **Output.** If standard output is the same file as the capture, the run is refused, since the
+  banners in its rows would count as boots. It can't see output that reaches the capture through
+  another program, such as `tee -a`. And by the time it starts, `> night.log` has emptied the file.
 - **Serial ports.** It doesn't set one up, so run `stty raw -echo` on it first. Otherwise the port
   can take a 0x04 byte of line noise for the end of its input. When a character device reports an
   end, even by Ctrl-D at a terminal, the table is finished for the bytes so far, and the exit code
@@ -42,7 +44,8 @@ It prints:
   ready string. A hang string decides no outcome. But a marker inside a longer one doesn't count,
   so don't give a hang string that has a panic string in it, unless those aren't panics to you.
 - **Exit codes.** 0 means that the capture was read, however its boots ended. 2 means a wrong
-  option or a capture that couldn't all be read, and 3 that the table couldn't be written.
+  option, a capture that's also the output, or one that couldn't all be read. 3 means that the
+  table couldn't be written.
 
 It reads a gigabyte of kernel log in about two seconds, and its memory doesn't grow with the
 capture. NOTES.md has the finer rules, such as what happens when markers overlap.
@@ -87,6 +90,7 @@ fit the search tables.
 - That the chunks are the capture's bytes, each once and in order, from a file, a pipe, a device or
   a file that's followed.
 - That a device's end is an error after its first byte, on simulated devices and real terminals.
+- That the table is never written into the capture, on real files, links and redirections.
 - What signals do, and that a failed read or a rewritten file is noticed. Reads are made to fail
   after each byte of standard input, partway through a file, and on a real terminal that goes away.
   Files are appended to, cut and started over at generated moments.

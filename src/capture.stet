@@ -8,6 +8,9 @@ pub data Changed { name: Text }
 // A device gave some bytes and then reported an end. A serial port has none, so the rest was lost.
 pub data DeviceStopped { name: Text }
 
+// The capture is also standard output, so the table would spoil it and be read back as boots.
+pub data SameAsOutput { name: Text }
+
 const poll_interval = 200ms
 
 // A file that's started over can grow back between two reads, so its size isn't enough to go by.
@@ -21,14 +24,21 @@ type Bookmark { at: Size = 0, recent: List<u8> = [] }
 pub fn read<E>(path: Path?, handle: fn([u8]) fails E) {
   opened: io.File? = if path is some(named) { io.open(named) } else { io.open_stdin() }
   file = take opened else {
+    // This may still be a file, if it's open for writing too or some of it has been read.
+    input = io.stdin()
+    stat = io.stat("/dev/stdin")
+    if stat is some(known) { refuse_if_output(input.name, known) }
+
     // A terminal is known for a device even on a system that has no /dev/stdin.
-    is_device = Terminal.is_terminal(:input) or io.stat("/dev/stdin")?.kind is some(:char_device)
-    read_stream(io.stdin(), is_device, handle)
+    is_device = Terminal.is_terminal(:input) or stat?.kind is some(:char_device)
+    read_stream(input, is_device, handle)
     return
   }
 
-  // A file in /proc has no size, and reading it again may take new bytes from it, as from a pipe.
   stat = file.stat()
+  refuse_if_output(file.name, stat)
+
+  // A file in /proc has no size, and reading it again may take new bytes from it, as from a pipe.
   if stat.kind is :file and stat.size > 0 {
     var bookmark = Bookmark {}
     bookmark.read_on(file, handle)
@@ -41,6 +51,7 @@ pub fn read<E>(path: Path?, handle: fn([u8]) fails E) {
 pub fn follow<E>(path: Path, handle: fn([u8]) fails E) {
   file = io.open(path)
   stat = file.stat()
+  refuse_if_output(file.name, stat)
 
   // A pipe or a device waits for its next bytes by itself.
   if stat.kind is not :file {
@@ -58,6 +69,13 @@ pub fn follow<E>(path: Path, handle: fn([u8]) fails E) {
 
     if is_last_round { return }
     _ = tasks.sleep(poll_interval)
+  }
+}
+
+// Only a regular file is refused, since one terminal is often both the input and the output.
+fn refuse_if_output(name: Str, capture: io.Stat) {
+  if capture.kind is :file and io.stat("/dev/stdout") is some(out) and out.is_same_file(capture) {
+    fail SameAsOutput { name }
   }
 }
 

@@ -158,6 +158,7 @@ fn run(options: Options) {
       capture.Changed(file) => "\"{file.name}\": it was cut or rewritten while it was being read"
       capture.DeviceStopped(device) => "\"{device.name}\": the device stopped giving input, "
         + "and a serial port needs `stty raw -echo` first"
+      capture.SameAsOutput(file) => "\"{file.name}\": it's the same file as standard output"
       Failure(failure) => fail failure
     }
   }

@@ -169,13 +169,16 @@ test "a disk that fails partway through a file finishes the table for what was r
     write_file("long.log", capture)
     follow = each("", "--follow")
     var sizes = List<Int>()
-    for calls in 0..4 {
+    for calls in 0..6 {
       fail_disk_after(calls)
       result = result_of(start_command("{marker_options} {follow} long.log"))
       size = reported_size(result.stdout) else 0
       sizes.push(size)
+
+      // The two calls after the one that opens the capture look at standard output.
+      name = if calls is 1 | 2 { "/dev/stdout" } else { "long.log" }
       expect result == CommandResult {
-        ..refusal(`"long.log": the system reported an error`),
+        ..refusal("\"{name}\": the system reported an error"),
         stdout: if size == 0 { "" } else { model.output(night_markers, capture.bytes[..size]) },
       }
     }

@@ -72,3 +72,12 @@ for way in WAYS:
     result = result_of(tool)
     assert rows[2] == b"2 15 35 - panicked".split(), (way, rows)
     assert result[0] == -signal.SIGTERM, (way, result)
+
+# One terminal may be both the input and the output, and Ctrl-D typed there is a device's end.
+keyboard, terminal = pty.openpty()
+os.write(keyboard, NOISY)
+tool = subprocess.run(COMMAND, stdin=terminal, stdout=terminal, stderr=subprocess.PIPE, timeout=20)
+assert tool.returncode == 2 and b"the device stopped giving input" in tool.stderr, tool
+os.close(terminal)
+with open(keyboard, "rb") as screen:
+    assert any(line.startswith(b"1 attempt in 14 bytes") for line in screen)

@@ -12,7 +12,7 @@ CAPTURES = [b"", b"U-Boot\nlogin:\nU-Boot\nlogin:\n"]
 NAMES = ["night.log", "./night.log", "symbolic", "hard"]
 OUTPUT_MODES = {">>": "ab", ">": "wb", "1<>": "r+b"}
 
-# The operands, and the mode and the offset at which standard input has the capture open, if it does.
+# The operands, and the mode and offset at which standard input has the capture open, if it does.
 INPUTS = [([name], None, 0) for name in NAMES] + [
     (operands, mode, offset)
     for operands in [[], ["-"], ["/dev/stdin"]]

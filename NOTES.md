@@ -1,17 +1,9 @@
 # Notes
 
 ## Open questions
-- **Should a longer marker hide one that's inside it?** SPEC.md doesn't say, and today it does. That
-  suits the panic string `BUG:` with the hang string `BUG: soft lockup`. But with the panic string
-  `Kernel panic` and the hang string `Kernel panic - not syncing: hung_task`, a boot that dies that
-  way is "reset before ready" and not "panicked". The alternative is that a hang string hides
-  nothing.
-- **What does a hang string do to the outcome?** SPEC.md has the tool look for hang strings, but
-  none of its four outcomes is "hung", and it classes attempts "by panic or ready strings". So a
-  hang string is shown in the attempt's row and counted in the totals, and decides nothing: a board
-  that hangs until its watchdog fires is "reset before ready", and one that recovers is "ready".
-- **Which timestamps are "the console's"?** They're taken to be the kernel's kind, seconds in square
-  brackets, as in `[   12.345678]`. Times of day that a terminal program adds aren't read.
+- **Should a refusal be silent when standard error is the capture too?** After `>> night.log 2>&1`,
+  the tool can't both say "same file" and leave the file untouched. Today it gives the message, so
+  that one line is added to the capture, though never the table.
 
 ## Rules that must always hold
 1. Every byte from the first banner on is in exactly one attempt: the ranges are contiguous, never
@@ -29,9 +21,13 @@
 10. The tool never writes its table into the file that it's reading.
 
 ## Other rules
-- A marker that lies wholly inside a longer one in the capture doesn't count. So with the panic
-  string `not ready`, that text isn't also `ready`, and the prompt `U-Boot> ` as a ready string
-  isn't also the banner `U-Boot`.
+- A marker that lies wholly inside a longer one in the capture doesn't count, whatever their kinds.
+  That's how a user makes an exception. So the hang string `BUG: soft lockup` isn't also the panic
+  string `BUG:`, and the prompt `U-Boot> ` as a ready string isn't also the banner `U-Boot`. For a
+  hang and a panic both to count, the hang string has to leave the panic string out.
+- A hang string decides no outcome. It's shown in the attempt's row and counted in the totals. So a
+  board that hangs until its watchdog fires is "reset before ready", and one that recovers is
+  "ready".
 - Markers that only partly overlap both count, except that a banner that overlaps the one that
   began the attempt doesn't begin another.
 - A string or a timestamp belongs to the attempt that its first byte is in. Those before the first
@@ -45,6 +41,8 @@
 - A whole marker at the capture's end counts, even if it may be part of a longer one that's pending.
 - An empty marker is refused, and so is one text given as two kinds. A repeated one counts once.
 - A marker needn't be UTF-8. If it isn't, the table shows each of its non-ASCII bytes as in `\xa9`.
+- ELAPSED comes from the kernel's kind of timestamp, as in `[   12.345678]`, and not from the times
+  of day that a logger adds.
 - A timestamp may be anywhere in a line. It's `[`, any spaces, 1 to 12 digits, a point, 3 to 9
   decimals and `]`, in at most 32 bytes. Decimals past the sixth are dropped.
 - An attempt with no timestamp has `-` for its elapsed time, and one with a single timestamp has 0.
@@ -59,7 +57,6 @@
   standard input. In a file, a pipe or a raw port, 0x04 is an ordinary byte.
 - A regular file that's both the capture and standard output is refused under any name or link, with
   or without `--follow`, and on standard input too. A terminal, a pipe or a device may be both.
-- The refusal's message goes to standard error, even if that's the capture too, as after `2>&1`.
 - It learns what its streams are from /dev/stdin and /dev/stdout. On a system that lacks those, it
   can't see that the output is the capture, and on standard input only a terminal counts as a
   device. If they're there but can't be looked at, as for a path of over 4 KiB, the exit code is 2.

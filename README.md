@@ -40,9 +40,11 @@ It prints:
   is 2. But a device that ends before its first byte, as /dev/null does, is an empty capture, with
   exit code 0. Nor can it tell why a pipe ended, so name the port in place of piping it from `cat`.
 - **The table.** START and END are byte offsets from 0, and END isn't included. ELAPSED runs from
-  the attempt's first timestamp to its highest. SEEN has the banner, and the first panic, hang and
-  ready string. A hang string decides no outcome. But a marker inside a longer one doesn't count,
-  so don't give a hang string that has a panic string in it, unless those aren't panics to you.
+  the attempt's first kernel timestamp to its highest, and ignores a logger's times of day. SEEN has
+  the banner, and the first panic, hang and ready string. A hang string decides no outcome.
+- **Exceptions.** A marker inside a longer one doesn't count, whatever their kinds. So with
+  `--panic BUG: --hang 'BUG: soft lockup'`, a soft lockup isn't a panic. To have both count, give a
+  hang string without the panic string in it, as in `--hang 'soft lockup'`.
 - **Exit codes.** 0 means that the capture was read, however its boots ended. 2 means a wrong
   option, a capture that's also the output, or one that couldn't all be read. 3 means that the
   table couldn't be written.

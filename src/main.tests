@@ -76,7 +76,6 @@ test "a capture with no banner has no table" with scenarios {
   })
 }
 
-// NOTES.md asks the owner whether this is wanted.
 test "a panic string that's only a part of a hang string isn't a panic" with scenarios {
   with_tool(() => {
     options = "-b U-Boot -p 'Kernel panic' --hang 'Kernel panic - not syncing: hung_task'"
@@ -84,6 +83,120 @@ test "a panic string that's only a part of a hang string isn't a panic" with sce
     expect result.stdout.ends_with(
       ": 0 ready, 0 panicked, 1 reset before ready, 1 still running (1 with a hang string)\n"
     )
+  })
+}
+
+test "a hang string makes an exception to a panic string inside it, and decides nothing"
+    with scenarios {
+  with_tool(() => {
+    options = "-b U-Boot -p BUG: --hang 'BUG: soft lockup' -r login:"
+    capture = """
+      U-Boot
+      watchdog: BUG: soft lockup - CPU#0
+      login:
+      U-Boot
+      BUG: unable to handle page fault
+      U-Boot
+      watchdog: BUG: soft lockup - CPU#1
+
+      """
+    expected = """
+      ATTEMPT       START         END       ELAPSED  OUTCOME             SEEN
+            1           0          49             -  ready               banner "U-Boot", hang "BUG: soft lockup" at 17, ready "login:" at 42
+            2          49          89             -  panicked            banner "U-Boot", panic "BUG:" at 56
+            3          89         131             -  still running       banner "U-Boot", hang "BUG: soft lockup" at 106
+
+      3 attempts in 131 bytes: 1 ready, 1 panicked, 0 reset before ready, 1 still running (2 with a hang string)
+
+      """
+    expect run_command(options, input: capture) == CommandResult { stdout: expected }
+  })
+}
+
+test "a boot whose only panic string is inside a hang string didn't panic" with scenarios {
+  with_tool(() => {
+    options = "-b U-Boot -p 'Kernel panic' -r login: --hang 'Kernel panic - not syncing: hung_task'"
+    capture = """
+      U-Boot
+      [    0.000000] Linux
+      [  242.500000] Kernel panic - not syncing: hung_task: blocked tasks
+      U-Boot
+      login:
+
+      """
+    expected = """
+      ATTEMPT       START         END       ELAPSED  OUTCOME             SEEN
+            1           0          96   242.500000s  reset before ready  banner "U-Boot", hang "Kernel panic - not syncing: hung_task" at 43
+            2          96         110             -  ready               banner "U-Boot", ready "login:" at 103
+
+      2 attempts in 110 bytes: 1 ready, 0 panicked, 1 reset before ready, 0 still running (1 with a hang string)
+
+      """
+    expect run_command(options, input: capture) == CommandResult { stdout: expected }
+  })
+}
+
+test "a hang string and a panic string both count if neither is inside the other" with scenarios {
+  with_tool(() => {
+    options = "-b U-Boot -p 'Kernel panic' -r login: --hang 'not syncing: hung_task'"
+    capture = """
+      U-Boot
+      [    0.000000] Linux
+      [  242.500000] Kernel panic - not syncing: hung_task: blocked tasks
+      U-Boot
+      login:
+
+      """
+    expected = """
+      ATTEMPT       START         END       ELAPSED  OUTCOME             SEEN
+            1           0          96   242.500000s  panicked            banner "U-Boot", panic "Kernel panic" at 43, hang "not syncing: hung_task" at 58
+            2          96         110             -  ready               banner "U-Boot", ready "login:" at 103
+
+      2 attempts in 110 bytes: 1 ready, 1 panicked, 0 reset before ready, 0 still running (1 with a hang string)
+
+      """
+    expect run_command(options, input: capture) == CommandResult { stdout: expected }
+  })
+}
+
+test "elapsed time comes from the kernel's timestamps, and not from a logger's" with scenarios {
+  with_tool(() => {
+    options = "-b U-Boot -p 'Kernel panic' -r login:"
+    capture = """
+      [2027-01-06 23:59:50.100] U-Boot
+      [2027-01-06 23:59:58.600] login:
+      [2027-01-07 00:01:00.000] U-Boot
+      [2027-01-07 00:01:03.000] [    0.000000] Linux
+      [2027-01-07 00:01:09.000] [    4.250000] Kernel panic
+
+      """
+    expected = """
+      ATTEMPT       START         END       ELAPSED  OUTCOME             SEEN
+            1          26          92             -  ready               banner "U-Boot", ready "login:" at 59
+            2          92         200     4.250000s  panicked            banner "U-Boot", panic "Kernel panic" at 187
+
+      2 attempts in 200 bytes: 1 ready, 1 panicked, 0 reset before ready, 0 still running
+
+      """
+    expect run_command(options, input: capture) == CommandResult { stdout: expected }
+  })
+}
+
+test "0x04 is an ordinary byte in a file or a pipe" with scenarios {
+  with_tool(() => {
+    options = "-b U-Boot -p 'Kernel panic' -r login:"
+    capture = "U-Boot\nlogin:\n\x04U-Boot\nKernel panic\n"
+    expected = """
+      ATTEMPT       START         END       ELAPSED  OUTCOME             SEEN
+            1           0          15             -  ready               banner "U-Boot", ready "login:" at 7
+            2          15          35             -  panicked            banner "U-Boot", panic "Kernel panic" at 22
+
+      2 attempts in 35 bytes: 1 ready, 1 panicked, 0 reset before ready, 0 still running
+
+      """
+    write_file("noisy.log", capture)
+    expect run_command("{options} noisy.log") == CommandResult { stdout: expected }
+    expect run_command(options, input: capture) == CommandResult { stdout: expected }
   })
 }
 

@@ -1,24 +1,26 @@
 # Notes
 
 ## Open questions
-- **Should a refusal be silent when standard error is the capture too?** After `>> night.log 2>&1`,
-  the tool can't both say "same file" and leave the file untouched. Today it gives the message, so
-  that one line is added to the capture, though never the table.
+None.
 
 ## Rules that must always hold
 1. Every byte from the first banner on is in exactly one attempt: the ranges are contiguous, never
    overlap, and end where the capture does.
-2. The answer is the same however the capture is split into reads, even in the middle of a marker
-   or a timestamp.
+2. The answer, with its stages and times, is the same however the capture is split into reads, even
+   in the middle of a marker or a timestamp.
 3. A marker that the end of the capture cuts off is reported as pending, and never as a match.
 4. An attempt with both a panic string and a ready string is classed by whichever came first.
 5. No boot is missed or made up: attempts begin at the listed banners, and nowhere else.
 6. No line noise in a capture can crash the tool.
 7. An attempt's elapsed time comes only from the timestamps that start in its own range.
-8. The printed rows, totals and pending lines say just what was found, for the markers that were
-   given.
+8. The printed rows, totals, pending lines and summary say just what was found, for the markers
+   that were given.
 9. Once a serial port has given a byte, the run never exits with 0 because the port reported an end.
 10. The tool never writes its table into the file that it's reading.
+11. In the summary, every attempt that isn't ready is counted as panicked, reset or running under
+    exactly one step, so those columns add up to the totals.
+12. No stage or timestamp that starts after an attempt's deciding string, which is its first panic
+    or ready string, changes its furthest stage or its times, other than ELAPSED.
 
 ## Other rules
 - A marker that lies wholly inside a longer one in the capture doesn't count, whatever their kinds.
@@ -37,15 +39,28 @@
 - Every marker whose beginning the capture ends with is pending, even for one byte. The bytes of a
   pending banner stay in the last attempt.
 - A pending marker is listed once, from the earliest place where it could begin. Banners come first,
-  then panic, hang and ready strings, each kind in the order given.
+  then panic, hang and ready strings, and then stages, each kind in the order given.
 - A whole marker at the capture's end counts, even if it may be part of a longer one that's pending.
-- An empty marker is refused, and so is one text given as two kinds. A repeated one counts once.
+- An empty marker is refused, and so is one text given as two kinds. A repeated one counts once, and
+  keeps its first place.
 - A marker needn't be UTF-8. If it isn't, the table shows each of its non-ASCII bytes as in `\xa9`.
 - ELAPSED comes from the kernel's kind of timestamp, as in `[   12.345678]`, and not from the times
   of day that a logger adds.
 - A timestamp may be anywhere in a line. It's `[`, any spaces, 1 to 12 digits, a point, 3 to 9
   decimals and `]`, in at most 32 bytes. Decimals past the sixth are dropped.
 - An attempt with no timestamp has `-` for its elapsed time, and one with a single timestamp has 0.
+- A stage is a marker like any other, so it hides a banner, a panic or a ready string that's inside
+  it. Apart from that, it decides no outcome.
+- An attempt reaches a stage that starts in it before any deciding string, and only its first
+  appearance there is used. Stages may be missing or out of order, and none implies another.
+- A string's time runs from the first to the highest of its attempt's timestamps that start at or
+  before its first byte. With none it has no time, though a stage is still reached.
+- The summary comes last, after any pending lines and a blank line. With `--times` or a stage, it's
+  printed whenever the totals are, unless there are no attempts.
+- The summary's MEAN is exact, and then rounded down to a microsecond. On a tie, IN is the lowest
+  number. The banner has no times, and nor has a step that no attempt has a time for.
+- In the summary, counts and IN are 8 wide, with no commas, and times are 12 wide. A wider value
+  pushes the rest along.
 - `--follow` looks for new bytes five times a second, and stays with the file if it's renamed. At
   SIGINT, SIGTERM or SIGHUP it reads what's left, finishes the table and exits with 0. On a pipe or
   a device it changes nothing. It takes a file that reports no size, as in /proc, to be empty.
@@ -57,6 +72,7 @@
   standard input. In a file, a pipe or a raw port, 0x04 is an ordinary byte.
 - A regular file that's both the capture and standard output is refused under any name or link, with
   or without `--follow`, and on standard input too. A terminal, a pipe or a device may be both.
+  The "same file" message is given even if standard error is the capture, which gains that line.
 - It learns what its streams are from /dev/stdin and /dev/stdout. On a system that lacks those, it
   can't see that the output is the capture, and on standard input only a terminal counts as a
   device. If they're there but can't be looked at, as for a path of over 4 KiB, the exit code is 2.

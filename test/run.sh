@@ -98,3 +98,10 @@ timeout --preserve-status -s INT 3 \
 cmp night.log original
 [ $status = 2 ]
 expect_text errors 'same file'
+
+# The message is given even if standard error is the capture too.
+status=0
+"$PROGRAM" -b U-Boot night.log >> night.log 2>&1 || status=$?
+[ $status = 2 ]
+echo "bootsplit: \"night.log\": it's the same file as standard output" >> original
+cmp night.log original

@@ -8,6 +8,8 @@ pub data Sighting { marker: Size, kind: Kind, start: Size, end: Size }
 // The highest time is kept in place of the last, since a console's clock can step back.
 pub data Times { first: Micros, highest: Micros } where first <= highest
 
+fn Times.span(self) -> Micros { @highest - @first }
+
 // What an attempt has shown: its banner, and the first string of each other kind.
 pub data Boot {
   banner: Sighting,
@@ -15,6 +17,7 @@ pub data Boot {
   hang: Sighting? = none,
   ready: Sighting? = none,
   times: Times? = none,
+  took: Micros? = none,  // This is the time of the deciding string: the first panic or ready one.
 }
 
 // An attempt runs from the first byte of its banner up to `end`, which isn't included.
@@ -38,7 +41,7 @@ pub fn Attempt.outcome(self) -> Outcome {
   }
 }
 
-pub fn Attempt.elapsed(self) -> Micros? { @boot.times.map(times => times.highest - times.first) }
+pub fn Attempt.elapsed(self) -> Micros? { @boot.times.map(times => times.span()) }
 
 // What has to be remembered between one byte and the next. It's told of markers and timestamps in
 // the order in which they start.
@@ -67,29 +70,40 @@ pub fn Tracker.last_attempt(self, capture_size: Size) -> Attempt? {
   Attempt { boot: try @boot, end: capture_size, is_last: true }
 }
 
-pub fn Tracker.after_marker(self, sighting: Sighting) -> Tracker {
+// `stamp` is the timestamp that starts at the same byte as the marker, if one does.
+pub fn Tracker.after_marker(self, sighting: Sighting, stamp: Micros?) -> Tracker {
   if @is_inside_marker(sighting) { return self }
   boot: Boot? = if @begins_attempt(sighting) {
     Boot { banner: sighting }
   } else {
-    @boot.map(boot => boot.with_sighting(sighting))
+    @boot.map(boot => boot.with_sighting(sighting, stamp))
   }
 
   Tracker { boot, markers_end: sighting.end }
 }
 
-fn Boot.with_sighting(self, sighting: Sighting) -> Boot {
+fn Boot.is_decided(self) -> Bool { @panic is not none or @ready is not none }
+
+fn Boot.times_with(self, time: Micros) -> Times {
+  times = @times else Times { first: time, highest: time }
+  Times { first: times.first, highest: max(times.highest, time) }
+}
+
+// Returns the time of a string that starts here. A timestamp at its first byte counts toward that.
+fn Boot.time_so_far(self, stamp: Micros?) -> Micros? {
+  if stamp is some(time) { @times_with(time).span() } else { @times.map(times => times.span()) }
+}
+
+fn Boot.with_sighting(self, sighting: Sighting, stamp: Micros?) -> Boot {
+  took = if @is_decided() { @took } else { @time_so_far(stamp) }
   match sighting.kind {
     :banner => self
-    :panic => Boot { ..self, panic: @panic else sighting }
+    :panic => Boot { ..self, panic: @panic else sighting, took }
     :hang => Boot { ..self, hang: @hang else sighting }
-    :ready => Boot { ..self, ready: @ready else sighting }
+    :ready => Boot { ..self, ready: @ready else sighting, took }
   }
 }
 
 pub fn Tracker.see_time(edit self, time: Micros) {
-  if edit @boot is some(boot) {
-    times = boot.times else Times { first: time, highest: time }
-    boot.times = Times { first: times.first, highest: max(times.highest, time) }
-  }
+  if edit @boot is some(boot) { boot.times = boot.times_with(time) }
 }

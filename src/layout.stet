@@ -39,8 +39,8 @@ pub spec fn name(markers: [Marker], sighting: Sighting) -> [u8] {
   label(marker)
 }
 
-pub spec fn elapsed_cell(attempt: Attempt) -> [u8] {
-  micros = attempt.elapsed() else return "-"
+pub spec fn time_cell(time: Int?) -> [u8] {
+  micros = time else return "-"
   decimal(micros / 1_000_000) + "." + zero_padded(micros % 1_000_000, 6) + "s"
 }
 
@@ -62,16 +62,18 @@ pub spec fn column(cell: [u8], width: Int) -> [u8] {
   cell.pad_start(width, ' ') + "  "
 }
 
-// ATTEMPT, START, END and ELAPSED.
-pub spec fn number_columns(number: Int, attempt: Attempt) -> [u8] {
+// ATTEMPT, START, END, ELAPSED and, if times were asked for, TOOK.
+pub spec fn number_columns(is_timed: Bool, number: Int, attempt: Attempt) -> [u8] {
+  took: [u8] = if is_timed { column(time_cell(attempt.boot.took), 12) } else { "" }
   column(decimal(number), 7)
     + column(decimal(attempt.boot.banner.start), 10)
     + column(decimal(attempt.end), 10)
-    + column(elapsed_cell(attempt), 12)
+    + column(time_cell(attempt.elapsed()), 12)
+    + took
 }
 
-pub spec fn row(markers: [Marker], number: Int, attempt: Attempt) -> [u8] {
-  number_columns(number, attempt)
+pub spec fn row(markers: [Marker], is_timed: Bool, number: Int, attempt: Attempt) -> [u8] {
+  number_columns(is_timed, number, attempt)
     + outcome_words(attempt.outcome()).pad_end(18, ' ')
     + "  "
     + name(markers, attempt.boot.banner)
@@ -79,16 +81,24 @@ pub spec fn row(markers: [Marker], number: Int, attempt: Attempt) -> [u8] {
     + "\n"
 }
 
+pub spec fn heading(is_timed: Bool) -> [u8] {
+  if is_timed {
+    "ATTEMPT       START         END       ELAPSED          TOOK  OUTCOME             SEEN\n"
+  } else {
+    "ATTEMPT       START         END       ELAPSED  OUTCOME             SEEN\n"
+  }
+}
+
 // The heading, if there are any attempts, and then a row for each, numbered from 1.
-pub spec fn rows(markers: [Marker], attempts: [Attempt]) -> [u8] {
+pub spec fn rows(markers: [Marker], is_timed: Bool, attempts: [Attempt]) -> [u8] {
   last = attempts.last() else return []
   above: [u8] = if attempts.size == 1 {
-    "ATTEMPT       START         END       ELAPSED  OUTCOME             SEEN\n"
+    heading(is_timed)
   } else {
-    rows(markers, attempts[..attempts.size - 1])
+    rows(markers, is_timed, attempts[..attempts.size - 1])
   }
 
-  above + row(markers, attempts.size, last)
+  above + row(markers, is_timed, attempts.size, last)
 }
 
 pub spec fn outcome_count(attempts: [Attempt], outcome: Outcome) -> Int {
@@ -152,11 +162,12 @@ pub spec fn pending_line(pending: Pending, capture_size: Int) -> [u8] {
 // All that's printed for a capture.
 pub spec fn whole_table(
   markers: [Marker],
+  is_timed: Bool,
   attempts: [Attempt],
   pending: [Pending],
   capture_size: Int,
 ) -> [u8] {
-  rows(markers, attempts)
+  rows(markers, is_timed, attempts)
     + summary(attempts, capture_size)
     + pending.flat_map(one => pending_line(one, capture_size))
 }

@@ -1,4 +1,4 @@
-// bootsplit --banner TEXT [--panic TEXT] [--hang TEXT] [--ready TEXT] [--follow] [FILE]
+// bootsplit --banner TEXT [--panic TEXT] [--hang TEXT] [--ready TEXT] [--times] [--follow] [FILE]
 //
 // Reads a serial console capture, and prints a row for each boot attempt as it ends.
 must only panic explicitly
@@ -24,6 +24,7 @@ data Options {
   panics: List<Argument>,   // a string that shows a panic
   hangs: List<Argument>,    // a string that shows a hang
   readies: List<Argument>,  // a string that shows that the board is ready
+  times: Bool,              // say how long each boot took
   follow: Bool,             // keep reading FILE as it grows, until Ctrl-C
 }
   where banners.size > 0, "at least one --banner is required",
@@ -35,6 +36,7 @@ Options is cli.Cli {
   panics as "-p --panic TEXT",
   hangs as "--hang TEXT",
   readies as "-r --ready TEXT",
+  times as "-t --times",
   follow as "-f --follow"
 }
 
@@ -128,7 +130,10 @@ fn read_capture<E>(options: Options, handle: fn([u8]) fails E) {
 }
 
 fn run(options: Options) {
-  claim before Pipeline.new(markers) { options.lists(markers.list) }
+  claim before Pipeline.new(markers, is_timed) {
+    options.lists(markers.list) and is_timed == options.times
+  }
+
   claim Pipeline.new.calls.size <= 1
 
   // Only the pipeline's text is printed, and none of that is dropped.
@@ -149,7 +154,7 @@ fn run(options: Options) {
   // It only succeeds if the whole capture was read and the whole table was written.
   claim if succeeds { read_capture returned _ and print_rest returned _ }
 
-  var pipeline = Pipeline.new(markers_from(options))
+  var pipeline = Pipeline.new(markers_from(options), is_timed: options.times)
   var problem: Text? = none
   read_capture(options, chunk => print_rows(edit pipeline, chunk)) catch e {
     problem = match e {

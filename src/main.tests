@@ -254,6 +254,7 @@ test "a read that fails after any byte finishes the table for the bytes before i
     panics: ["Oops"],
     hangs: ["lockup"],
     readies: ["login:"],
+    times: false,
     follow: false,
   }
 
@@ -484,11 +485,12 @@ test "any options and any capture print the model's table" (source: Source, size
     with scenarios {
   with_tool(() => {
     markers = samples.any_markers()
-    options = any_options_for(markers)
+    times = sim.one_of(["", "", "-t", "--times"])
+    options = "{any_options_for(markers)} {times}"
     capture = samples.any_capture(size % 30)
     trace((options, capture))
     expect run_on(source, options, capture)
-      == CommandResult { stdout: model.output(markers, capture) }
+      == CommandResult { stdout: model.output(markers, capture, has_times_option: times != "") }
   })
 }
 

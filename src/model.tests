@@ -4,8 +4,15 @@ import ./markers { Marker }
 
 pub data Occurrence { marker: Marker, start: Int, end: Int }
 
-// An attempt, with its elapsed microseconds, its banner and its first string of each other kind.
-pub data Row { start: Int, end: Int, elapsed: Int?, outcome: Text, seen: List<Occurrence> }
+// An attempt, with its times in microseconds, its banner and its first string of each other kind.
+pub data Row {
+  start: Int,
+  end: Int,
+  elapsed: Int?,
+  took: Int?,
+  outcome: Text,
+  seen: List<Occurrence>,
+}
 
 // Returns every occurrence of a marker that isn't inside a longer one, in order.
 fn occurrences(markers: [Marker], capture: [u8]) -> List<Occurrence> {
@@ -58,7 +65,8 @@ pub fn rows(markers: [Marker], capture: [u8]) -> List<Row> {
     start = banners[i].start
     end = banners.get(i + 1)?.start else capture.size
     inside = all.filter(found => start <= found.start < end)
-    outcome = match inside.first_where(found => found.marker.kind is :panic | :ready) {
+    deciding = inside.first_where(found => found.marker.kind is :panic | :ready)
+    outcome = match deciding {
       some(found) => if found.marker.kind is :panic { "panicked" } else { "ready" }
       none => if i + 1 < banners.size { "reset before ready" } else { "still running" }
     }
@@ -67,7 +75,8 @@ pub fn rows(markers: [Marker], capture: [u8]) -> List<Row> {
       inside.first_where(other => other.marker.kind == found.marker.kind) == found
     })
 
-    Row { start, end, elapsed: elapsed(capture, start, end), outcome, seen }
+    took = if deciding is some(found) { elapsed(capture, start, found.start + 1) } else { none }
+    Row { start, end, elapsed: elapsed(capture, start, end), took, outcome, seen }
   })
 }
 
@@ -90,21 +99,23 @@ pub fn pending(markers: [Marker], capture: [u8]) -> List<(Marker, Int)> {
 // This leaves out escapes, so it only suits plain text.
 fn label(marker: Marker) -> Text { "{marker.kind.name} \"{marker.text.utf8_lossy()}\"" }
 
-fn line(number: Str, start: Str, end: Str, time: Str, outcome: Str, seen: Str) -> Text {
+fn time_columns(times: [Text]) -> Text { times.map(time => time.pad_start(12)).join("  ") }
+
+fn line(number: Str, start: Str, end: Str, times: [Text], outcome: Str, seen: Str) -> Text {
   numbers = "{number.pad_start(7)}  {start.pad_start(10)}  {end.pad_start(10)}"
-  "{numbers}  {time.pad_start(12)}  {outcome.pad_end(18)}  {seen}\n"
+  "{numbers}  {time_columns(times)}  {outcome.pad_end(18)}  {seen}\n"
 }
 
-fn row_line(number: Int, row: Row) -> Text {
-  var time = "-"
-  if row.elapsed is some(micros) {
-    digits = micros.zero_pad(7)
-    time = "{digits.first_bytes(digits.size - 6)}.{digits.last_bytes(6)}s"
-  }
+fn seconds(time: Int?) -> Text {
+  digits = (time else return "-").zero_pad(7)
+  "{digits.first_bytes(digits.size - 6)}.{digits.last_bytes(6)}s"
+}
 
+fn row_line(number: Int, row: Row, time_count: Int) -> Text {
+  times = [row.elapsed, row.took].map(time => seconds(time))
   strings = row.seen[1..].map(found => ", {label(found.marker)} at {found.start}")
   seen = label(row.seen[0].marker) + strings.join("")
-  line("{number}", "{row.start}", "{row.end}", time, row.outcome, seen)
+  line("{number}", "{row.start}", "{row.end}", times[..time_count], row.outcome, seen)
 }
 
 fn totals(all: [Row]) -> Text {
@@ -118,12 +129,13 @@ fn totals(all: [Row]) -> Text {
 }
 
 // Returns all that the program should print for this capture.
-pub fn output(markers: [Marker], capture: [u8]) -> Text {
+pub fn output(markers: [Marker], capture: [u8], has_times_option: Bool = false) -> Text {
   all = rows(markers, capture)
+  time_names: List<Text> = if has_times_option { ["ELAPSED", "TOOK"] } else { ["ELAPSED"] }
   var out = ""
   if not all.is_empty() {
-    out.add(line("ATTEMPT", "START", "END", "ELAPSED", "OUTCOME", "SEEN"))
-    for i, row in all { out.add(row_line(i + 1, row)) }
+    out.add(line("ATTEMPT", "START", "END", time_names, "OUTCOME", "SEEN"))
+    for i, row in all { out.add(row_line(i + 1, row, time_names.size)) }
     out.add("\n")
   }
 

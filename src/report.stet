@@ -6,10 +6,9 @@ import ./markers { Marker }
 import ./splitter { Ending, Pending }
 import ./timestamps { Micros }
 
-const heading = "ATTEMPT       START         END       ELAPSED  OUTCOME             SEEN\n"
-
 pub type Report {
   labels: List<Text>,  // This has each marker as it's printed.
+  pub readonly is_timed: Bool,
   attempts: Size = 0,
   by_outcome: [Size; 4] = [0; 4],
   hangs: Size = 0,
@@ -23,23 +22,25 @@ pub type Report {
     @by_outcome[Int(outcome)] == layout.outcome_count(@shown, outcome)
   }
 
-pub fn Report.new(markers: [Marker]) -> Report {
-  claim result.markers == markers and result.shown.size == 0
+pub fn Report.new(markers: [Marker], is_timed: Bool) -> Report {
+  claim result.markers == markers and result.is_timed == is_timed and result.shown.size == 0
 
-  Report { labels: markers.map(label), markers: proof_only(markers) }
+  Report { labels: markers.map(label), is_timed, markers: proof_only(markers) }
 }
 
 // Returns the rows for the next attempts. The heading comes with the first row.
 pub fn Report.rows(edit self, attempts: [Attempt]) -> Text {
-  claim @markers == old @markers and @shown == old @shown + attempts
-  claim layout.rows(@markers, @shown) == layout.rows(@markers, old @shown) + result.bytes
+  claim @markers == old @markers and @is_timed == old @is_timed and @shown == old @shown + attempts
+  claim layout.rows(@markers, @is_timed, @shown)
+    == layout.rows(@markers, @is_timed, old @shown) + result.bytes
 
   var out = ""
   for index, attempt in attempts {
     invariant @shown == old @shown + attempts[..index] and @attempts == @shown.size
-    invariant layout.rows(@markers, @shown) == layout.rows(@markers, old @shown) + out.bytes
+    invariant layout.rows(@markers, @is_timed, @shown)
+      == layout.rows(@markers, @is_timed, old @shown) + out.bytes
 
-    if @attempts == 0 { out.add(heading) }
+    if @attempts == 0 { out.add(heading(@is_timed)) }
     @attempts += 1
     @by_outcome[Int(attempt.outcome())] += 1
     if attempt.boot.hang is not none { @hangs += 1 }
@@ -52,8 +53,9 @@ pub fn Report.rows(edit self, attempts: [Attempt]) -> Text {
 
 // Returns the last rows, the totals and the pending markers.
 pub fn Report.finish(edit self, ending: Ending) -> Text {
-  claim layout.rows(old @markers, old @shown) + result.bytes == layout.whole_table(
+  claim layout.rows(old @markers, old @is_timed, old @shown) + result.bytes == layout.whole_table(
     old @markers,
+    old @is_timed,
     old @shown + ending.attempts,
     ending.pending,
     ending.capture_size,
@@ -67,15 +69,22 @@ pub fn Report.finish(edit self, ending: Ending) -> Text {
   out
 }
 
-fn Report.add_row(self, attempt: Attempt, edit out: Text) {
-  claim out.bytes == (old out).bytes + layout.row(@markers, @attempts, attempt)
+fn heading(is_timed: Bool) -> Text {
+  claim result.bytes == layout.heading(is_timed)
 
-  elapsed = attempt.elapsed().map(seconds_text) else "-"
+  took = if is_timed { "        TOOK  " } else { "" }
+  "ATTEMPT       START         END       ELAPSED  {took}OUTCOME             SEEN\n"
+}
+
+fn Report.add_row(self, attempt: Attempt, edit out: Text) {
+  claim out.bytes == (old out).bytes + layout.row(@markers, @is_timed, @attempts, attempt)
+
   add_column("{@attempts}", 7, edit out)
   add_column("{attempt.start()}", 10, edit out)
   add_column("{attempt.end}", 10, edit out)
-  add_column(elapsed, 12, edit out)
-  prove out.bytes == (old out).bytes + layout.number_columns(@attempts, attempt)
+  add_column(time_cell(attempt.elapsed()), 12, edit out)
+  if @is_timed { add_column(time_cell(attempt.boot.took), 12, edit out) }
+  prove out.bytes == (old out).bytes + layout.number_columns(@is_timed, @attempts, attempt)
   out.add("{attempt.outcome().label.pad_end(18)}  {@label_of(attempt.boot.banner)}")
   spec before_strings = out.bytes
   strings = strings_in_order(attempt)
@@ -100,7 +109,12 @@ fn add_column(cell: Str, width: Size, edit out: Text) {
   out.add("{cell.pad_start(width)}  ")
 }
 
-fn seconds_text(time: Micros) -> Text { "{time / 1_000_000}.{(time % 1_000_000).zero_pad(6)}s" }
+fn time_cell(time: Micros?) -> Text {
+  claim result.bytes == layout.time_cell(time)
+
+  micros = time else return "-"
+  "{micros / 1_000_000}.{(micros % 1_000_000).zero_pad(6)}s"
+}
 
 pub fn strings_in_order(attempt: Attempt) -> List<Sighting> {
   claim never panics

@@ -1,7 +1,7 @@
 // Takes the tracker through a piece of the capture.
 import ./attempts { Attempt, Sighting, Times, Tracker }
 import ./markers { Markers }
-import ./timestamps
+import ./timestamps { Micros }
 
 part proofs/scan
 
@@ -20,11 +20,12 @@ pub fn scan_bytes(markers: Markers, window: Window, count: Size, tracker: Tracke
 
   var progress = Progress { tracker }
   for at in 0..count {
+    stamp = timestamps.time_at(window.text, at)
     if markers.longest_at(window.text, at) is some(index) {
-      progress.see_marker(sighting_of(markers, index, window.offset + at))
+      progress.see_marker(sighting_of(markers, index, window.offset + at), stamp)
     }
 
-    if timestamps.time_at(window.text, at) is some(time) { progress.tracker.see_time(time) }
+    if stamp is some(time) { progress.tracker.see_time(time) }
   }
 
   progress
@@ -75,12 +76,13 @@ pub fn scan_chunk(markers: Markers, window: Window, count: Size, tracker: Tracke
 
     if next == count { break }
 
+    stamp = timestamps.time_at(text, next)
     if found is some(marker) and marker.start == next {
-      progress.see_marker(sighting_of(markers, marker.index, window.offset + next))
+      progress.see_marker(sighting_of(markers, marker.index, window.offset + next), stamp)
       found = markers.find(text, next + 1)  // Markers may overlap.
     }
 
-    if timestamps.time_at(text, next) is some(time) { progress.tracker.see_time(time) }
+    if stamp is some(time) { progress.tracker.see_time(time) }
     at = next + 1
   }
 
@@ -95,7 +97,7 @@ fn sighting_of(markers: Markers, index: Size, start: Size) -> Sighting {
   Sighting { marker: index, kind: marker.kind, start, end: start + marker.text.size }
 }
 
-fn Progress.see_marker(edit self, sighting: Sighting) {
+fn Progress.see_marker(edit self, sighting: Sighting, stamp: Micros?) {
   if @tracker.ended_by(sighting) is some(attempt) { @ended.push(attempt) }
-  @tracker = @tracker.after_marker(sighting)
+  @tracker = @tracker.after_marker(sighting, stamp)
 }

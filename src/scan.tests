@@ -12,6 +12,8 @@ fn example_markers() -> Markers {
     Marker { kind: :ready, text: "ready" },
     Marker { kind: :ready, text: "BOOT>" },
     Marker { kind: :ready, text: "USB" },
+    Marker { kind: :ready, text: "[9.000] up" },
+    Marker { kind: :ready, text: "up [9.000]" },
   ])
 }
 
@@ -73,6 +75,20 @@ test "banners that overlap begin one attempt" {
 test "the elapsed time runs from an attempt's first timestamp to its highest" {
   expect elapsed("[9.000] BOOT [1.000] [3.500] BOOT BOOT [7.000]") == [2_500_000, -1, 0]
   expect elapsed("BOOT [1.000] [3.000] [0.000]") == [2_000_000]
+}
+
+fn took(capture: [u8]) -> List<Int> { attempts_in(capture).map(each => each.boot.took else -1) }
+
+test "a boot took as long as its timestamps up to the deciding string say" {
+  expect took("BOOT [1.000] [5.000] [3.000] ready [60.000] Oops ready") == [4_000_000]
+  expect took("BOOT [1.000] [2.000] Oops [3.000] ready") == [1_000_000]
+  expect took("[1.000] BOOT ready [2.000] Oops BOOT [1.000] [2.000] lockup") == [-1, -1]
+}
+
+test "a timestamp in a deciding string only counts at its first byte" {
+  expect took("BOOT [1.000] [9.000] up") == [8_000_000]
+  expect took("BOOT [9.000] up") == [0]
+  expect took("BOOT [1.000] up [9.000]") == [0]
 }
 
 // Pieces that join up into markers, parts of markers, overlaps and timestamps.

@@ -76,6 +76,7 @@ fn as_row(markers: [Marker], attempt: Attempt) -> model.Row {
     start: attempt.start(),
     end: attempt.end,
     elapsed: attempt.elapsed().map(micros => Int(micros)),
+    took: boot.took.map(micros => Int(micros)),
     outcome: attempt.outcome().label,
     seen: seen.sorted_by(found => found.start),
   }

@@ -67,7 +67,7 @@ pub spec fn after_marker_at(markers: Markers, capture: [u8], at: Size) -> Tracke
 
   tracker = scan_capture(markers, capture, at).tracker
   index = markers.longest_at(capture, at) else return tracker
-  tracker.after_marker(sighting_of(markers, index, at))
+  tracker.after_marker(sighting_of(markers, index, at), timestamps.time_at(capture, at))
 }
 
 pub spec fn adds_time(before: Times?, seen: Int?, after: Times?) -> Bool {
@@ -85,7 +85,7 @@ pub proof fn one_more_byte(markers: Markers, capture: [u8], at: Size) {
   spec after = scan_capture(markers, capture, at + 1)
   claim if markers.longest_at(capture, at) is some(index) {
     spec sighting = sighting_of(markers, index, at)
-    differ_only_in_times(after.tracker, before.tracker.after_marker(sighting))
+    differ_only_in_times(after.tracker, after_marker_at(markers, capture, at))
       and after.ended
         == if before.tracker.ended_by(sighting) is some(attempt) {
           before.ended + [attempt]
@@ -110,8 +110,11 @@ pub proof fn one_more_byte(markers: Markers, capture: [u8], at: Size) {
 
 pub spec fn differ_only_in_times(a: Tracker, b: Tracker) -> Bool {
   a.markers_end == b.markers_end and match (a.boot, b.boot) {
-    (some(x), some(y)) =>
-      x.banner == y.banner and x.panic == y.panic and x.hang == y.hang and x.ready == y.ready
+    (some(x), some(y)) => x.banner == y.banner
+      and x.panic == y.panic
+      and x.hang == y.hang
+      and x.ready == y.ready
+      and x.took == y.took
     (none, none) => true
     else => false
   }

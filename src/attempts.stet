@@ -10,12 +10,29 @@ pub data Times { first: Micros, highest: Micros } where first <= highest
 
 fn Times.span(self) -> Micros { @highest - @first }
 
-// What an attempt has shown: its banner, and the first string of each other kind.
+// Where an attempt first showed a stage, and how long it had taken by then.
+pub data Stage { sighting: Sighting, time: Micros? }
+
+// The stages that an attempt has reached. Each is here once, however often it's printed.
+pub type Stages { pub readonly list: List<Stage> = [] }
+  claim every j in 0..@list.size {
+    every i in 0..j { @list[i].sighting.marker != @list[j].sighting.marker }
+  }
+
+fn Stages.reach(edit self, stage: Stage) {
+  if @list.all(earlier => earlier.sighting.marker != stage.sighting.marker) { @list.push(stage) }
+}
+
+// Returns the one that's latest in the user's list, which needn't be the last one to be printed.
+pub fn Stages.furthest(self) -> Sighting? { @list.max_by(stage => stage.sighting.marker)?.sighting }
+
+// What an attempt has shown: its banner, its stages, and the first string of each other kind.
 pub data Boot {
   banner: Sighting,
   panic: Sighting? = none,
   hang: Sighting? = none,
   ready: Sighting? = none,
+  stages: Stages = Stages {},
   times: Times? = none,
   took: Micros? = none,  // This is the time of the deciding string: the first panic or ready one.
 }
@@ -71,15 +88,15 @@ pub fn Tracker.last_attempt(self, capture_size: Size) -> Attempt? {
 }
 
 // `stamp` is the timestamp that starts at the same byte as the marker, if one does.
-pub fn Tracker.after_marker(self, sighting: Sighting, stamp: Micros?) -> Tracker {
-  if @is_inside_marker(sighting) { return self }
-  boot: Boot? = if @begins_attempt(sighting) {
-    Boot { banner: sighting }
-  } else {
-    @boot.map(boot => boot.with_sighting(sighting, stamp))
+pub fn Tracker.see_marker(edit self, sighting: Sighting, stamp: Micros?) {
+  if @is_inside_marker(sighting) { return }
+  if @begins_attempt(sighting) {
+    @boot = Boot { banner: sighting }
+  } else if edit @boot is some(boot) {
+    boot.see_string(sighting, stamp)
   }
 
-  Tracker { boot, markers_end: sighting.end }
+  @markers_end = sighting.end
 }
 
 fn Boot.is_decided(self) -> Bool { @panic is not none or @ready is not none }
@@ -94,13 +111,18 @@ fn Boot.time_so_far(self, stamp: Micros?) -> Micros? {
   if stamp is some(time) { @times_with(time).span() } else { @times.map(times => times.span()) }
 }
 
-fn Boot.with_sighting(self, sighting: Sighting, stamp: Micros?) -> Boot {
-  took = if @is_decided() { @took } else { @time_so_far(stamp) }
+fn Boot.see_string(edit self, sighting: Sighting, stamp: Micros?) {
+  if not @is_decided() {
+    time = @time_so_far(stamp)
+    if sighting.kind is :stage { @stages.reach(Stage { sighting, time }) }
+    if sighting.kind is :panic | :ready { @took = time }
+  }
+
   match sighting.kind {
-    :banner => self
-    :panic => Boot { ..self, panic: @panic else sighting, took }
-    :hang => Boot { ..self, hang: @hang else sighting }
-    :ready => Boot { ..self, ready: @ready else sighting, took }
+    :banner | :stage => {}
+    :panic => @panic = @panic else sighting
+    :hang => @hang = @hang else sighting
+    :ready => @ready = @ready else sighting
   }
 }
 

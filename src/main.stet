@@ -1,4 +1,5 @@
-// bootsplit --banner TEXT [--panic TEXT] [--hang TEXT] [--ready TEXT] [--times] [--follow] [FILE]
+// bootsplit --banner TEXT [--panic TEXT] [--hang TEXT] [--ready TEXT] [--stage TEXT] [--times]
+//   [--follow] [FILE]
 //
 // Reads a serial console capture, and prints a row for each boot attempt as it ends.
 must only panic explicitly
@@ -24,8 +25,10 @@ data Options {
   panics: List<Argument>,   // a string that shows a panic
   hangs: List<Argument>,    // a string that shows a hang
   readies: List<Argument>,  // a string that shows that the board is ready
-  times: Bool,              // say how long each boot took
-  follow: Bool,             // keep reading FILE as it grows, until Ctrl-C
+  // a string that a boot prints on its way, in boot order (implies --times)
+  stages: List<Argument>,
+  times: Bool,   // say how long each boot took
+  follow: Bool,  // keep reading FILE as it grows, until Ctrl-C
 }
   where banners.size > 0, "at least one --banner is required",
     not follow or (file is some(named) and named.file() is not none), "--follow needs a FILE"
@@ -36,6 +39,7 @@ Options is cli.Cli {
   panics as "-p --panic TEXT",
   hangs as "--hang TEXT",
   readies as "-r --ready TEXT",
+  stages as "-s --stage TEXT",
   times as "-t --times",
   follow as "-f --follow"
 }
@@ -49,6 +53,7 @@ spec fn Options.texts_of(self, kind: Kind) -> [Argument] {
     :panic => @panics
     :hang => @hangs
     :ready => @readies
+    :stage => @stages
   }
 }
 
@@ -84,6 +89,7 @@ fn markers_from(options: Options) -> Markers {
     + options.panics.map(text => typed_marker(:panic, text))
     + options.hangs.map(text => typed_marker(:hang, text))
     + options.readies.map(text => typed_marker(:ready, text))
+    + options.stages.map(text => typed_marker(:stage, text))
   Markers.new(given) catch e {
     fail Failure.bad_markers(match e {
       markers.Conflict(both) =>
@@ -131,7 +137,7 @@ fn read_capture<E>(options: Options, handle: fn([u8]) fails E) {
 
 fn run(options: Options) {
   claim before Pipeline.new(markers, is_timed) {
-    options.lists(markers.list) and is_timed == options.times
+    options.lists(markers.list) and is_timed == (options.times or options.stages.size > 0)
   }
 
   claim Pipeline.new.calls.size <= 1
@@ -154,7 +160,8 @@ fn run(options: Options) {
   // It only succeeds if the whole capture was read and the whole table was written.
   claim if succeeds { read_capture returned _ and print_rest returned _ }
 
-  var pipeline = Pipeline.new(markers_from(options), is_timed: options.times)
+  is_timed = options.times or not options.stages.is_empty()
+  var pipeline = Pipeline.new(markers_from(options), is_timed)
   var problem: Text? = none
   read_capture(options, chunk => print_rows(edit pipeline, chunk)) catch e {
     problem = match e {

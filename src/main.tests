@@ -206,6 +206,9 @@ test "markers that make no sense are refused" with scenarios {
     expect run_command("--banner=").stderr.contains("can't be empty")
     expect run_command(each("-r ok", "--banner=")).exit_code == 2
     expect run_command("-b x -p ok -r ok") == refusal(`panic "ok" is also a ready string`)
+    expect run_command("-b x --stage=").stderr.contains("can't be empty")
+    expect run_command("-b U-Boot -p 'Kernel panic' -r login: -s login:", input: "U-Boot\nlogin:\n")
+      == refusal(`ready "login:" is also a stage string`)
   })
 }
 
@@ -254,6 +257,7 @@ test "a read that fails after any byte finishes the table for the bytes before i
     panics: ["Oops"],
     hangs: ["lockup"],
     readies: ["login:"],
+    stages: [],
     times: false,
     follow: false,
   }
@@ -438,6 +442,7 @@ fn any_options_for(markers: [Marker]) -> Text {
         :panic => sim.one_of(["-p ", "--panic ", "--panic="])
         :hang => sim.one_of(["--hang ", "--hang="])
         :ready => sim.one_of(["-r ", "--ready ", "--ready="])
+        :stage => sim.one_of(["-s ", "--stage ", "--stage="])
       }
 
       "{name}{shlex.join([system.decode_file_name(marker.text)])}"

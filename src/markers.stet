@@ -1,7 +1,7 @@
 // The strings that the user asks to look for, and where they are in a piece of the capture.
 import extra/multi_search
 
-pub type Kind = banner | panic | hang | ready
+pub type Kind = banner | panic | hang | ready | stage
 
 // A console may print any bytes, so a marker needn't be UTF-8.
 pub type MarkerText = List<u8> where it.size > 0
@@ -47,7 +47,7 @@ pub spec fn Markers.is_longest_at(self, index: Int, text: [u8], at: Int) -> Bool
   }
 }
 
-// A marker that's given twice counts once.
+// A marker that's given twice counts once, and keeps its first place.
 pub fn Markers.new(given: [Marker]) -> Markers {
   claim if succeeds {
     every marker in given { result.list.has(marker) }

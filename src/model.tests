@@ -4,7 +4,8 @@ import ./markers { Marker }
 
 pub data Occurrence { marker: Marker, start: Int, end: Int }
 
-// An attempt, with its times in microseconds, its banner and its first string of each other kind.
+// An attempt, with its times in microseconds. It has seen its banner, its furthest stage and its
+// first string of each other kind.
 pub data Row {
   start: Int,
   end: Int,
@@ -12,6 +13,7 @@ pub data Row {
   took: Int?,
   outcome: Text,
   seen: List<Occurrence>,
+  stages: List<(Marker, Int?)>,  // These were reached, at these times. They're in the user's order.
 }
 
 // Returns every occurrence of a marker that isn't inside a longer one, in order.
@@ -71,12 +73,18 @@ pub fn rows(markers: [Marker], capture: [u8]) -> List<Row> {
       none => if i + 1 < banners.size { "reset before ready" } else { "still running" }
     }
 
+    undecided = inside.filter(found => found.start < (deciding?.start else end))
+    reached = markers
+      .filter(marker => marker.kind is :stage)
+      .filter_map(marker => undecided.first_where(found => found.marker == marker))
     seen = inside.filter(found => {
+      if found.marker.kind is :stage { return reached.last() == found }
       inside.first_where(other => other.marker.kind == found.marker.kind) == found
     })
 
+    stages = reached.map(found => (found.marker, elapsed(capture, start, found.start + 1)))
     took = if deciding is some(found) { elapsed(capture, start, found.start + 1) } else { none }
-    Row { start, end, elapsed: elapsed(capture, start, end), took, outcome, seen }
+    Row { start, end, elapsed: elapsed(capture, start, end), took, outcome, seen, stages }
   })
 }
 
@@ -131,7 +139,8 @@ fn totals(all: [Row]) -> Text {
 // Returns all that the program should print for this capture.
 pub fn output(markers: [Marker], capture: [u8], has_times_option: Bool = false) -> Text {
   all = rows(markers, capture)
-  time_names: List<Text> = if has_times_option { ["ELAPSED", "TOOK"] } else { ["ELAPSED"] }
+  is_timed = has_times_option or markers.any(marker => marker.kind is :stage)
+  time_names: List<Text> = if is_timed { ["ELAPSED", "TOOK"] } else { ["ELAPSED"] }
   var out = ""
   if not all.is_empty() {
     out.add(line("ATTEMPT", "START", "END", time_names, "OUTCOME", "SEEN"))

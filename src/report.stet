@@ -121,12 +121,18 @@ pub fn strings_in_order(attempt: Attempt) -> List<Sighting> {
   claim terminates
   claim is_permutation(
     result,
-    [attempt.boot.panic, attempt.boot.hang, attempt.boot.ready].filter_map(seen => seen),
+    [
+      attempt.boot.panic,
+      attempt.boot.hang,
+      attempt.boot.ready,
+      attempt.boot.stages.furthest(),
+    ].filter_map(seen => seen),
   )
   claim every i in 1..result.size { result[i - 1].start <= result[i].start }
 
   boot = attempt.boot
-  [boot.panic, boot.hang, boot.ready].filter_map(seen => seen).sorted_by(seen => seen.start)
+  strings = [boot.panic, boot.hang, boot.ready, boot.stages.furthest()].filter_map(seen => seen)
+  strings.sorted_by(seen => seen.start)
 }
 
 fn Report.totals(self) -> Text {

@@ -10,7 +10,8 @@ fn any_word(size: Int) -> Text {
 // Returns markers with different texts, in the order of their kinds. The first is a banner.
 pub fn any_markers() -> List<Marker> {
   var markers = List<Marker>()
-  for kind in [Kind.banner, :banner, :panic, :panic, :hang, :ready, :ready] {
+  kinds: List<Kind> = [:banner, :banner, :panic, :panic, :hang, :ready, :ready]
+  for kind in kinds + List.filled(sim.one_of([0, 1, 5]), Kind.stage) {
     text = any_word(1 + Sim.below(4))
     if not markers.any(marker => marker.text == text) {
       markers.push(Marker { kind, text: text.bytes })

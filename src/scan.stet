@@ -99,5 +99,5 @@ fn sighting_of(markers: Markers, index: Size, start: Size) -> Sighting {
 
 fn Progress.see_marker(edit self, sighting: Sighting, stamp: Micros?) {
   if @tracker.ended_by(sighting) is some(attempt) { @ended.push(attempt) }
-  @tracker = @tracker.after_marker(sighting, stamp)
+  @tracker.see_marker(sighting, stamp)
 }

@@ -14,6 +14,9 @@ fn example_markers() -> Markers {
     Marker { kind: :ready, text: "USB" },
     Marker { kind: :ready, text: "[9.000] up" },
     Marker { kind: :ready, text: "up [9.000]" },
+    Marker { kind: :stage, text: "BOOT 2" },
+    Marker { kind: :stage, text: "kernel" },
+    Marker { kind: :stage, text: "init" },
   ])
 }
 
@@ -91,6 +94,29 @@ test "a timestamp in a deciding string only counts at its first byte" {
   expect took("BOOT [1.000] up [9.000]") == [0]
 }
 
+// Returns where the first attempt reached each stage, and how long that took.
+fn stages(capture: [u8]) -> List<(Int, Int)> {
+  reached = attempts_in(capture)[0].boot.stages.list
+  reached.map(stage => (Int(stage.sighting.start), stage.time else -1))
+}
+
+test "a stage is reached where it first appears, if that's before the deciding string" {
+  expect stages("init BOOT kernel [1.000] [3.000] init [4.000] kernel init")
+    == [(10, -1), (33, 2_000_000)]
+  expect stages("BOOT lockup kernel ready init") == [(12, -1)]
+  expect stages("BOOT Oops kernel") == []
+}
+
+test "the furthest stage is the latest in the list, and not in the capture" {
+  expect attempts_in("BOOT init kernel")[0].boot.stages.furthest()?.start == 5
+  expect attempts_in("BOOT kernel BOOT")[1].boot.stages.furthest() is none
+}
+
+test "a stage hides a banner inside it, and decides nothing" {
+  expect ranges("BOOT BOOT 2") == [(0, 11)]
+  expect outcomes("BOOT init BOOT init") == [:reset, :running]
+}
+
 // Pieces that join up into markers, parts of markers, overlaps and timestamps.
 table Piece | text: Str {
   boot      | "BOOT"
@@ -102,6 +128,9 @@ table Piece | text: Str {
   ready     | "ready"
   lockup    | "lockup"
   us        | "US"
+  version   | " 2"
+  kernel    | "kernel"
+  init      | "init"
   early     | "[ 1.000]"
   late      | "[2.500000]"
   bracket   | "["

@@ -67,7 +67,7 @@ test "a long line isn't held back" {
 
 fn as_row(markers: [Marker], attempt: Attempt) -> model.Row {
   boot = attempt.boot
-  seen = [some(boot.banner), boot.panic, boot.hang, boot.ready].filter_map(
+  seen = [some(boot.banner), boot.panic, boot.hang, boot.ready, boot.stages.furthest()].filter_map(
     found => found.map(one => {
       model.Occurrence { marker: markers[one.marker], start: one.start, end: one.end }
     })
@@ -79,6 +79,9 @@ fn as_row(markers: [Marker], attempt: Attempt) -> model.Row {
     took: boot.took.map(micros => Int(micros)),
     outcome: attempt.outcome().label,
     seen: seen.sorted_by(found => found.start),
+    stages: boot.stages.list.sorted_by(stage => stage.sighting.marker).map(stage => {
+      (markers[stage.sighting.marker], stage.time.map(micros => Int(micros)))
+    }),
   }
 }
 

@@ -65,9 +65,10 @@ pub proof fn window_continues(markers: Markers, capture: [u8], window: Window, c
 pub spec fn after_marker_at(markers: Markers, capture: [u8], at: Size) -> Tracker {
   require at < capture.size <= Size.max_items()
 
-  tracker = scan_capture(markers, capture, at).tracker
+  var tracker = scan_capture(markers, capture, at).tracker
   index = markers.longest_at(capture, at) else return tracker
-  tracker.after_marker(sighting_of(markers, index, at), timestamps.time_at(capture, at))
+  tracker.see_marker(sighting_of(markers, index, at), timestamps.time_at(capture, at))
+  tracker
 }
 
 pub spec fn adds_time(before: Times?, seen: Int?, after: Times?) -> Bool {
@@ -114,6 +115,7 @@ pub spec fn differ_only_in_times(a: Tracker, b: Tracker) -> Bool {
       and x.panic == y.panic
       and x.hang == y.hang
       and x.ready == y.ready
+      and x.stages == y.stages
       and x.took == y.took
     (none, none) => true
     else => false

@@ -3,6 +3,7 @@ import ./attempts { Attempt, Outcome, Sighting }
 import ./markers { Marker }
 import ./report
 import ./splitter { Pending }
+import ./summary { Step }
 
 pub spec fn escaped(point: Int) -> [u8] {
   code = u32.of(point) else return []
@@ -34,8 +35,8 @@ pub spec fn label(marker: Marker) -> [u8] {
   marker.kind.name.bytes + " \"" + quoted + "\""
 }
 
-pub spec fn name(markers: [Marker], sighting: Sighting) -> [u8] {
-  marker = markers.get(sighting.marker) else return []
+pub spec fn name(markers: [Marker], index: Int) -> [u8] {
+  marker = markers.get(index) else return []
   label(marker)
 }
 
@@ -54,7 +55,7 @@ pub spec fn outcome_words(outcome: Outcome) -> [u8] {
 }
 
 pub spec fn strings_cell(markers: [Marker], strings: [Sighting]) -> [u8] {
-  strings.flat_map(seen => ", " + name(markers, seen) + " at " + decimal(seen.start))
+  strings.flat_map(seen => ", " + name(markers, seen.marker) + " at " + decimal(seen.start))
 }
 
 pub spec fn column(cell: [u8], width: Int) -> [u8] {
@@ -76,7 +77,7 @@ pub spec fn row(markers: [Marker], is_timed: Bool, number: Int, attempt: Attempt
   number_columns(is_timed, number, attempt)
     + outcome_words(attempt.outcome()).pad_end(18, ' ')
     + "  "
-    + name(markers, attempt.boot.banner)
+    + name(markers, attempt.boot.banner.marker)
     + strings_cell(markers, report.strings_in_order(attempt))
     + "\n"
 }
@@ -135,7 +136,7 @@ spec fn counted(count: Int, noun: [u8]) -> [u8] {
 }
 
 // The line of totals, which is set apart from any rows.
-pub spec fn summary(attempts: [Attempt], capture_size: Int) -> [u8] {
+pub spec fn totals_line(attempts: [Attempt], capture_size: Int) -> [u8] {
   gap: [u8] = if attempts.size > 0 { "\n" } else { "" }
   gap
     + counted(attempts.size, "attempt")
@@ -159,6 +160,42 @@ pub spec fn pending_line(pending: Pending, capture_size: Int) -> [u8] {
     + " bytes\n"
 }
 
+// REACHED, PANICKED, RESET and RUNNING.
+pub spec fn count_columns(attempts: [Attempt], step: Step) -> [u8] {
+  column(decimal(summary.reached_count(attempts, step)), 8)
+    + column(decimal(summary.ended_count(attempts, step, :panicked)), 8)
+    + column(decimal(summary.ended_count(attempts, step, :reset)), 8)
+    + column(decimal(summary.ended_count(attempts, step, :running)), 8)
+}
+
+// FASTEST, MEAN, SLOWEST and IN.
+pub spec fn time_columns(attempts: [Attempt], step: Step) -> [u8] {
+  times = summary.times_for(attempts, step)
+  mean: Int? = if times.size == 0 { none } else { times.sum() / times.size }
+  number: [u8] = if summary.slowest_index(attempts, step) is some(i) { decimal(i + 1) } else { "-" }
+  column(time_cell(times.min()), 12)
+    + column(time_cell(mean), 12)
+    + column(time_cell(times.max()), 12)
+    + column(number, 8)
+}
+
+pub spec fn step_name(markers: [Marker], step: Step) -> [u8] {
+  match step {
+    :banner => "banner"
+    :stage(index) => name(markers, index)
+    :ready => "ready"
+  }
+}
+
+pub spec fn step_line(markers: [Marker], attempts: [Attempt], step: Step) -> [u8] {
+  count_columns(attempts, step) + time_columns(attempts, step) + step_name(markers, step) + "\n"
+}
+
+pub spec fn summary_lines(markers: [Marker], attempts: [Attempt]) -> [u8] {
+  "\n REACHED  PANICKED     RESET   RUNNING       FASTEST          MEAN       SLOWEST        IN  STEP\n"
+    + summary.steps_in_order(markers).flat_map(step => step_line(markers, attempts, step))
+}
+
 // All that's printed for a capture.
 pub spec fn whole_table(
   markers: [Marker],
@@ -168,6 +205,7 @@ pub spec fn whole_table(
   capture_size: Int,
 ) -> [u8] {
   rows(markers, is_timed, attempts)
-    + summary(attempts, capture_size)
+    + totals_line(attempts, capture_size)
     + pending.flat_map(one => pending_line(one, capture_size))
+    + if is_timed and attempts.size > 0 { summary_lines(markers, attempts) } else { "" }
 }

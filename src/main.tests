@@ -251,6 +251,7 @@ UnpluggedInput is Stdin {
 test "a read that fails after any byte finishes the table for the bytes before it"
     with Stdout = system.FakeStdout.new(), Fs, Disk, FileInfo, FileControl = system.FakeDisk.new() {
   received = night.bytes[..each(1..=night.size)]
+  times = each(false, true)
   options = Options {
     file: none,
     banners: ["U-Boot"],
@@ -258,7 +259,7 @@ test "a read that fails after any byte finishes the table for the bytes before i
     hangs: ["lockup"],
     readies: ["login:"],
     stages: [],
-    times: false,
+    times,
     follow: false,
   }
 
@@ -266,7 +267,7 @@ test "a read that fails after any byte finishes the table for the bytes before i
     expect run(options) fails :read_failed(`"standard input": the system reported an error`)
   }
 
-  expect Stdout.out.utf8() == model.output(night_markers, received)
+  expect Stdout.out.utf8() == model.output(night_markers, received, has_times_option: times)
 }
 
 // Lets this many calls to the disk succeed, and fails the next. Asking a file's size doesn't count.
@@ -337,6 +338,20 @@ test "rows are printed as a pipe delivers them, and a signal finishes the table"
     expect process.wait_for_exit(1s) == exit_code
     expect process.stdout() == night_table
     expect process.stderr() == "bootsplit: interrupted before the capture ended\n"
+  })
+}
+
+test "a signal finishes the summary too" with scenarios {
+  with_tool(() => {
+    (source, exit_code) = each(("-", 130), ("-f night.log", 0))
+    process = start_command("{marker_options} -s init {source}")
+    process.type_text(night)
+    _ = tasks.sleep(2s)
+    expect not process.stdout().contains("REACHED")
+    process.signal(:int)
+    expect process.wait_for_exit(1s) == exit_code
+    expect process.stdout()
+      == model.output(night_markers + [Marker { kind: :stage, text: "init" }], night)
   })
 }
 

@@ -136,6 +136,53 @@ fn totals(all: [Row]) -> Text {
   counts.join(", ") + if hangs > 0 { " ({hangs.with_commas()} with a hang string)" } else { "" }
 }
 
+// An attempt's number, and its time for a step that it reached.
+data Arrival { number: Int, time: Int? }
+
+fn summary_line(counts: [Int], times: [Text], slowest_number: Str, step: Str) -> Text {
+  count_columns = counts.map(count => "{count}".pad_start(8)).join("  ")
+  "{count_columns}  {time_columns(times)}  {slowest_number.pad_start(8)}  {step}\n"
+}
+
+// `ended` has the attempts that got no further than this step.
+fn step_line(step: Str, arrivals: [Arrival], ended: [Row]) -> Text {
+  counts = [Int(arrivals.size)]
+    + ["panicked", "reset before ready", "still running"].map(outcome => {
+      Int(ended.count(row => row.outcome == outcome))
+    })
+
+  times = arrivals.filter_map(arrival => arrival.time)
+  slowest = times.max() else return summary_line(counts, ["-", "-", "-"], "-", step)
+  mean = Int(times.sum(time => i128(time)) / times.size)
+  number = arrivals.filter(arrival => arrival.time == slowest)[0].number
+  summary_line(counts, [seconds(times.min()), seconds(mean), seconds(slowest)], "{number}", step)
+}
+
+fn summary(markers: [Marker], all: [Row]) -> Text {
+  var out = "\n REACHED  PANICKED     RESET   RUNNING  "
+  out.add("{time_columns(["FASTEST", "MEAN", "SLOWEST"])}        IN  STEP\n")
+  begun = List.filled_by(all.size, i => Arrival { number: i + 1, time: none })
+  out.add(step_line("banner", begun, all.filter(row => row.stages.is_empty())))
+  for marker in markers.filter(marker => marker.kind is :stage) {
+    var arrivals = List<Arrival>()
+    for i, row in all {
+      for (stage, time) in row.stages {
+        if stage == marker { arrivals.push(Arrival { number: i + 1, time }) }
+      }
+    }
+
+    ended = all.filter(row => row.stages.last() is some((furthest, _)) and furthest == marker)
+    out.add(step_line(label(marker), arrivals, ended))
+  }
+
+  var readies = List<Arrival>()
+  for i, row in all {
+    if row.outcome == "ready" { readies.push(Arrival { number: i + 1, time: row.took }) }
+  }
+
+  out + step_line("ready", readies, [])
+}
+
 // Returns all that the program should print for this capture.
 pub fn output(markers: [Marker], capture: [u8], has_times_option: Bool = false) -> Text {
   all = rows(markers, capture)
@@ -154,5 +201,6 @@ pub fn output(markers: [Marker], capture: [u8], has_times_option: Bool = false) 
     out.add("cut off after {size} of its {marker.text.size} bytes\n")
   }
 
+  if is_timed and not all.is_empty() { out.add(summary(markers, all)) }
   out
 }

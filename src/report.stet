@@ -1,10 +1,13 @@
-// The table of attempts and its totals. Columns have fixed widths, so that each row can be printed
-// as soon as its attempt ends.
+// The table of attempts, its totals and its summary. Columns have fixed widths, so that each row
+// can be printed as soon as its attempt ends.
 import ./attempts { Attempt, Outcome, Sighting }
 import ./layout
 import ./markers { Marker }
 import ./splitter { Ending, Pending }
+import ./summary { Step, Summary, Tally }
 import ./timestamps { Micros }
+
+const summary_heading = " REACHED  PANICKED     RESET   RUNNING       FASTEST          MEAN       SLOWEST        IN  STEP\n"
 
 pub type Report {
   labels: List<Text>,  // This has each marker as it's printed.
@@ -12,6 +15,8 @@ pub type Report {
   attempts: Size = 0,
   by_outcome: [Size; 4] = [0; 4],
   hangs: Size = 0,
+  steps: List<Step>,
+  summary: Summary,  // This is only kept up if the report is timed.
   pub readonly markers: ProofOnly<List<Marker>>,
   pub readonly shown: ProofOnly<List<Attempt>> = proof_only([]),
 }
@@ -25,7 +30,13 @@ pub type Report {
 pub fn Report.new(markers: [Marker], is_timed: Bool) -> Report {
   claim result.markers == markers and result.is_timed == is_timed and result.shown.size == 0
 
-  Report { labels: markers.map(label), is_timed, markers: proof_only(markers) }
+  Report {
+    labels: markers.map(label),
+    is_timed,
+    steps: summary.steps_of(markers),
+    summary: Summary.new(markers),
+    markers: proof_only(markers),
+  }
 }
 
 // Returns the rows for the next attempts. The heading comes with the first row.
@@ -44,6 +55,7 @@ pub fn Report.rows(edit self, attempts: [Attempt]) -> Text {
     @attempts += 1
     @by_outcome[Int(attempt.outcome())] += 1
     if attempt.boot.hang is not none { @hangs += 1 }
+    if @is_timed { @summary.add(@attempts, attempt) }
     @shown = proof_only(@shown + [attempt])
     @add_row(attempt, edit out)
   }
@@ -51,7 +63,7 @@ pub fn Report.rows(edit self, attempts: [Attempt]) -> Text {
   out
 }
 
-// Returns the last rows, the totals and the pending markers.
+// Returns the last rows, the totals, the pending markers and any summary.
 pub fn Report.finish(edit self, ending: Ending) -> Text {
   claim layout.rows(old @markers, old @is_timed, old @shown) + result.bytes == layout.whole_table(
     old @markers,
@@ -66,6 +78,7 @@ pub fn Report.finish(edit self, ending: Ending) -> Text {
   out.add("{@attempts.with_noun("attempt", "attempts")} in ")
   out.add("{ending.capture_size.with_noun("byte", "bytes")}: {@totals()}\n")
   for pending in ending.pending { out.add(pending_line(pending, ending.capture_size)) }
+  if @is_timed and @attempts > 0 { out.add(@summary_text()) }
   out
 }
 
@@ -85,22 +98,22 @@ fn Report.add_row(self, attempt: Attempt, edit out: Text) {
   add_column(time_cell(attempt.elapsed()), 12, edit out)
   if @is_timed { add_column(time_cell(attempt.boot.took), 12, edit out) }
   prove out.bytes == (old out).bytes + layout.number_columns(@is_timed, @attempts, attempt)
-  out.add("{attempt.outcome().label.pad_end(18)}  {@label_of(attempt.boot.banner)}")
+  out.add("{attempt.outcome().label.pad_end(18)}  {@label_of(attempt.boot.banner.marker)}")
   spec before_strings = out.bytes
   strings = strings_in_order(attempt)
   for index, sighting in strings {
     invariant out.bytes == before_strings + layout.strings_cell(@markers, strings[..index])
 
-    out.add(", {@label_of(sighting)} at {sighting.start}")
+    out.add(", {@label_of(sighting.marker)} at {sighting.start}")
   }
 
   out.add("\n")
 }
 
-fn Report.label_of(self, sighting: Sighting) -> Str {
-  claim result.bytes == layout.name(@markers, sighting)
+fn Report.label_of(self, marker: Size) -> Str {
+  claim result.bytes == layout.name(@markers, marker)
 
-  @labels.get(sighting.marker) else panic("the report and the splitter have the same markers")
+  @labels.get(marker) else panic("the report and the splitter have the same markers")
 }
 
 fn add_column(cell: Str, width: Size, edit out: Text) {
@@ -149,6 +162,42 @@ fn pending_line(pending: Pending, capture_size: Size) -> Text {
 
   progress = "{capture_size - pending.start} of its {pending.marker.text.size} bytes"
   "pending: {label(pending.marker)} at {pending.start}, cut off after {progress}\n"
+}
+
+fn Report.summary_text(self) -> Text {
+  var out = "\n{summary_heading}"
+  for step in @steps {
+    tally = @summary.tally(step)
+    out.add("{count_columns(tally)}{time_columns(tally)}{@step_name(step)}\n")
+  }
+
+  out
+}
+
+fn count_columns(tally: Tally) -> Text {
+  var out = ""
+  add_column("{tally.reached}", 8, edit out)
+  add_column("{tally.by_outcome[Int(Outcome.panicked)]}", 8, edit out)
+  add_column("{tally.by_outcome[Int(Outcome.reset)]}", 8, edit out)
+  add_column("{tally.by_outcome[Int(Outcome.running)]}", 8, edit out)
+  out
+}
+
+fn time_columns(tally: Tally) -> Text {
+  var out = ""
+  add_column(time_cell(tally.spread?.fastest), 12, edit out)
+  add_column(time_cell(tally.spread?.mean()), 12, edit out)
+  add_column(time_cell(tally.spread?.slowest), 12, edit out)
+  add_column(tally.spread.map(spread => "{spread.slowest_attempt}") else "-", 8, edit out)
+  out
+}
+
+fn Report.step_name(self, step: Step) -> Str {
+  match step {
+    :banner => "banner"
+    :stage(index) => @label_of(index)
+    :ready => "ready"
+  }
 }
 
 // Returns a marker's kind and its quoted text, on one line even if the text has a line break.

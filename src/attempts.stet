@@ -2,8 +2,10 @@
 import ./markers { Kind }
 import ./timestamps { Micros }
 
+type Index = Int where 0 <= it < Size.max_items()
+
 // A whole marker in the capture. `marker` is its index in the list of markers.
-pub data Sighting { marker: Size, kind: Kind, start: Size, end: Size }
+pub data Sighting { marker: Index, kind: Kind, start: Size, end: Size }
 
 // The highest time is kept in place of the last, since a console's clock can step back.
 pub data Times { first: Micros, highest: Micros } where first <= highest
@@ -19,8 +21,19 @@ pub type Stages { pub readonly list: List<Stage> = [] }
     every i in 0..j { @list[i].sighting.marker != @list[j].sighting.marker }
   }
 
+pub spec fn Stages.has(self, marker: Int) -> Bool {
+  any stage in @list { stage.sighting.marker == marker }
+}
+
 fn Stages.reach(edit self, stage: Stage) {
-  if @list.all(earlier => earlier.sighting.marker != stage.sighting.marker) { @list.push(stage) }
+  claim never panics
+  claim @list == old @list + if (old self).has(stage.sighting.marker) { [] } else { [stage] }
+
+  if @list.any(earlier => earlier.sighting.marker == stage.sighting.marker) { return }
+
+  // There are no more stages than markers, so the list always has room.
+  proof pigeonhole_in_range(@list + [stage], one => one.sighting.marker, 0, Size.max_items())
+  @list.push(stage)
 }
 
 // Returns the one that's latest in the user's list, which needn't be the last one to be printed.

@@ -1,5 +1,6 @@
 // What the printed table has to say, for the report's claims. None of this is ever run.
 import ./attempts { Attempt, Outcome, Sighting }
+import ./figures
 import ./markers { Marker }
 import ./report
 import ./splitter { Pending }
@@ -162,20 +163,19 @@ pub spec fn pending_line(pending: Pending, capture_size: Int) -> [u8] {
 
 // REACHED, PANICKED, RESET and RUNNING.
 pub spec fn count_columns(attempts: [Attempt], step: Step) -> [u8] {
-  column(decimal(summary.reached_count(attempts, step)), 8)
-    + column(decimal(summary.ended_count(attempts, step, :panicked)), 8)
-    + column(decimal(summary.ended_count(attempts, step, :reset)), 8)
-    + column(decimal(summary.ended_count(attempts, step, :running)), 8)
+  column(decimal(figures.reached_count(attempts, step)), 8)
+    + column(decimal(figures.ended_count(attempts, step, :panicked)), 8)
+    + column(decimal(figures.ended_count(attempts, step, :reset)), 8)
+    + column(decimal(figures.ended_count(attempts, step, :running)), 8)
 }
 
 // FASTEST, MEAN, SLOWEST and IN.
 pub spec fn time_columns(attempts: [Attempt], step: Step) -> [u8] {
-  times = summary.times_for(attempts, step)
-  mean: Int? = if times.size == 0 { none } else { times.sum() / times.size }
-  number: [u8] = if summary.slowest_index(attempts, step) is some(i) { decimal(i + 1) } else { "-" }
-  column(time_cell(times.min()), 12)
-    + column(time_cell(mean), 12)
-    + column(time_cell(times.max()), 12)
+  slowest = figures.slowest(attempts, step)
+  number: [u8] = if slowest is some(found) { signed_decimal(found.number) } else { "-" }
+  column(time_cell(figures.fastest_time(attempts, step)), 12)
+    + column(time_cell(figures.mean_time(attempts, step)), 12)
+    + column(time_cell(slowest?.time), 12)
     + column(number, 8)
 }
 
@@ -188,12 +188,17 @@ pub spec fn step_name(markers: [Marker], step: Step) -> [u8] {
 }
 
 pub spec fn step_line(markers: [Marker], attempts: [Attempt], step: Step) -> [u8] {
+  opaque
   count_columns(attempts, step) + time_columns(attempts, step) + step_name(markers, step) + "\n"
+}
+
+pub spec fn step_lines(markers: [Marker], attempts: [Attempt], steps: [Step]) -> [u8] {
+  steps.flat_map(step => step_line(markers, attempts, step))
 }
 
 pub spec fn summary_lines(markers: [Marker], attempts: [Attempt]) -> [u8] {
   "\n REACHED  PANICKED     RESET   RUNNING       FASTEST          MEAN       SLOWEST        IN  STEP\n"
-    + summary.steps_in_order(markers).flat_map(step => step_line(markers, attempts, step))
+    + step_lines(markers, attempts, figures.steps_in_order(markers))
 }
 
 // All that's printed for a capture.

@@ -1,6 +1,7 @@
 // The table of attempts, its totals and its summary. Columns have fixed widths, so that each row
 // can be printed as soon as its attempt ends.
 import ./attempts { Attempt, Outcome, Sighting }
+import ./figures
 import ./layout
 import ./markers { Marker }
 import ./splitter { Ending, Pending }
@@ -22,6 +23,8 @@ pub type Report {
 }
   claim @labels.size == @markers.size
     and every i in 0..@labels.size { @labels[i].bytes == layout.label(@markers[i]) }
+  claim @steps == figures.steps_in_order(@markers)
+  claim if @is_timed { @summary.is_of(@markers.size, @shown) }
   claim @attempts == @shown.size and @hangs == layout.hang_count(@shown)
   claim every outcome: Outcome {
     @by_outcome[Int(outcome)] == layout.outcome_count(@shown, outcome)
@@ -55,7 +58,12 @@ pub fn Report.rows(edit self, attempts: [Attempt]) -> Text {
     @attempts += 1
     @by_outcome[Int(attempt.outcome())] += 1
     if attempt.boot.hang is not none { @hangs += 1 }
-    if @is_timed { @summary.add(@attempts, attempt) }
+    if @is_timed {
+      spec before = @summary
+      @summary.add(@attempts, attempt)
+      proof summary.one_more_attempt(before, @summary, @markers.size, @shown, attempt)
+    }
+
     @shown = proof_only(@shown + [attempt])
     @add_row(attempt, edit out)
   }
@@ -165,16 +173,34 @@ fn pending_line(pending: Pending, capture_size: Size) -> Text {
 }
 
 fn Report.summary_text(self) -> Text {
+  require @is_timed
+  claim result.bytes == layout.summary_lines(@markers, @shown)
+
   var out = "\n{summary_heading}"
-  for step in @steps {
-    tally = @summary.tally(step)
-    out.add("{count_columns(tally)}{time_columns(tally)}{@step_name(step)}\n")
+  spec top = out.bytes
+  for index, step in @steps {
+    invariant out.bytes == top + layout.step_lines(@markers, @shown, @steps[..index])
+
+    out.add(@step_line(step))
   }
 
   out
 }
 
+fn Report.step_line(self, step: Step) -> Text {
+  require @is_timed
+  claim result.bytes == layout.step_line(@markers, @shown, step)
+
+  tally = @summary.tally(step)
+  prove tally.is_of(@shown, step)
+  "{count_columns(tally)}{time_columns(tally)}{@step_name(step)}\n"
+}
+
 fn count_columns(tally: Tally) -> Text {
+  claim every attempts: [Attempt], step: Step {
+    if tally.is_of(attempts, step) { result.bytes == layout.count_columns(attempts, step) }
+  }
+
   var out = ""
   add_column("{tally.reached}", 8, edit out)
   add_column("{tally.by_outcome[Int(Outcome.panicked)]}", 8, edit out)
@@ -184,6 +210,10 @@ fn count_columns(tally: Tally) -> Text {
 }
 
 fn time_columns(tally: Tally) -> Text {
+  claim every attempts: [Attempt], step: Step {
+    if tally.is_of(attempts, step) { result.bytes == layout.time_columns(attempts, step) }
+  }
+
   var out = ""
   add_column(time_cell(tally.spread?.fastest), 12, edit out)
   add_column(time_cell(tally.spread?.mean()), 12, edit out)

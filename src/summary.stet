@@ -1,68 +1,17 @@
 // Adds up how far the attempts got and how long they took, without keeping them.
-import ./attempts { Attempt, Outcome }
+import ./attempts { Attempt, Outcome, Stage }
+import ./figures
 import ./markers { Marker }
 import ./timestamps { Micros }
+
+part proofs/summary
 
 // What a line of the summary is about. A stage is known by its index in the list of markers.
 pub type Step = banner | stage(Size) | ready
 
-spec fn reaches(attempt: Attempt, step: Step) -> Bool {
-  match step {
-    :banner => true
-    :stage(index) => attempt.boot.stages.list.any(stage => stage.sighting.marker == index)
-    :ready => attempt.outcome() is :ready
-  }
-}
-
-// An attempt only has a time for a step that it reached.
-spec fn time_for(attempt: Attempt, step: Step) -> Int? {
-  match step {
-    :banner => none
-    :stage(index) =>
-      attempt.boot.stages.list.first_where(stage => stage.sighting.marker == index)?.time
-    :ready => if attempt.outcome() is :ready { attempt.boot.took } else { none }
-  }
-}
-
-spec fn is_furthest(attempt: Attempt, step: Step) -> Bool {
-  reached = attempt.boot.stages.list
-  match step {
-    :banner => reached.size == 0
-    :stage(index) => reaches(attempt, step) and reached.all(stage => stage.sighting.marker <= index)
-    :ready => false
-  }
-}
-
-pub spec fn reached_count(attempts: [Attempt], step: Step) -> Int {
-  attempts.count(attempt => reaches(attempt, step))
-}
-
-pub spec fn ended_count(attempts: [Attempt], step: Step, outcome: Outcome) -> Int {
-  attempts.count(attempt => is_furthest(attempt, step) and attempt.outcome() == outcome)
-}
-
-pub spec fn times_for(attempts: [Attempt], step: Step) -> [Int] {
-  attempts.filter_map(attempt => time_for(attempt, step))
-}
-
-// The earliest of the attempts that took the longest.
-pub spec fn slowest_index(attempts: [Attempt], step: Step) -> Int? {
-  slowest = times_for(attempts, step).max() else return none
-  attempts.find_where(attempt => time_for(attempt, step) == slowest)
-}
-
-spec fn stage_steps(markers: [Marker]) -> [Step] {
-  last = markers.last() else return []
-  index = Size.of(markers.size - 1) else return []
-  stage_steps(markers[..index]) + if last.kind is :stage { [Step.stage(index)] } else { [] }
-}
-
-pub spec fn steps_in_order(markers: [Marker]) -> [Step] {
-  [Step.banner] + stage_steps(markers) + [Step.ready]
-}
-
+// Returns the summary's steps: the banner, each stage in the user's order, and ready.
 pub fn steps_of(markers: [Marker]) -> List<Step> {
-  claim result == steps_in_order(markers)
+  claim result == figures.steps_in_order(markers)
 
   var steps: List<Step> = [:banner]
   for index, marker in markers {
@@ -89,7 +38,7 @@ fn Spread.new(number: Size, time: Micros) -> Spread {
 
 fn Spread.with_time(self, number: Size, time: Micros) -> Spread {
   Spread {
-    count: @count + 1,
+    count: Size.of(@count + 1) else panic("a capture has fewer attempts than bytes"),
     total: @total + time,
     fastest: min(@fastest, time),
     slowest: max(@slowest, time),
@@ -97,13 +46,19 @@ fn Spread.with_time(self, number: Size, time: Micros) -> Spread {
   }
 }
 
-pub fn Spread.mean(self) -> Micros { Int(@total / @count) }
+pub fn Spread.mean(self) -> Micros {
+  claim @fastest <= result <= @slowest
+
+  Int(@total / @count)
+}
 
 // `by_outcome` counts the attempts whose furthest stage is this step, or for the banner, those
 // that reached no stage.
 pub data Tally { reached: Size = 0, by_outcome: [Size; 4] = [0; 4], spread: Spread? = none }
 
 fn Tally.reach(edit self, number: Size, time: Micros?) {
+  claim @by_outcome == old @by_outcome and is_reached_once(old self, self, number, time)
+
   @reached += 1
   micros = time else return
   @spread = @spread.map(spread => spread.with_time(number, micros)) else Spread.new(number, micros)
@@ -116,6 +71,8 @@ pub type Summary {
 }
 
 pub fn Summary.new(markers: [Marker]) -> Summary {
+  claim result.is_of(markers.size, [])
+
   Summary { stages: List.filled(markers.size, Tally {}) }
 }
 
@@ -128,8 +85,18 @@ pub fn Summary.tally(self, step: Step) -> edit Tally {
 }
 
 pub fn Summary.add(edit self, number: Size, attempt: Attempt) {
+  claim is_added(old self, self, number, attempt)
+
   @banner.reach(number, none)
-  for stage in attempt.boot.stages.list {
+  reached = attempt.boot.stages.list
+  for done, stage in reached {
+    invariant @stages.size == (old @stages).size and @ready == old @ready
+    invariant @banner.by_outcome == old @banner.by_outcome
+      and is_reached_once(old @banner, @banner, number, none)
+    invariant every index in 0..@stages.size {
+      is_reached_by(reached[..done], index, (old @stages)[index], @stages[index], number)
+    }
+
     @tally(:stage(stage.sighting.marker)).reach(number, stage.time)
   }
 

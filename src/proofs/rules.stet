@@ -49,6 +49,53 @@ proof fn markers_end_is_right(markers: Markers, capture: [u8], count: Size) {
   }
 }
 
+// `after` is `before`, unless that's none and a marker of this kind counts at `at`.
+spec fn keeps_first(
+  markers: Markers,
+  capture: [u8],
+  kind: Kind,
+  before: Sighting?,
+  after: Sighting?,
+  at: Int,
+) -> Bool {
+  if before is not none {
+    after == before
+  } else {
+    is_first(markers, capture, kind, after, at, at + 1)
+  }
+}
+
+// A marker counts just when it's the longest at its place, and reaches past all the earlier ones.
+proof fn what_counts_at(markers: Markers, capture: [u8], at: Size) {
+  require at < capture.size <= Size.max_items()
+  claim every index in 0..markers.list.size {
+    counts_at(markers, capture, index, at)
+      == (markers.longest_at(capture, at) == index
+        and scan.scan_capture(markers, capture, at).tracker.markers_end
+          < at + markers.list[index].text.size)
+  }
+
+  markers_end_is_right(markers, capture, at)
+}
+
+proof fn one_more_string(markers: Markers, capture: [u8], at: Size) {
+  require at < capture.size <= Size.max_items()
+
+  require scan.scan_capture(markers, capture, at).tracker.boot?.banner.start != at
+
+  spec before = scan.scan_capture(markers, capture, at).tracker
+  spec after = scan.scan_capture(markers, capture, at + 1).tracker
+  claim if after.boot is some(boot) {
+    spec earlier: Boot? = if boot.banner.start == at { none } else { before.boot }
+    keeps_first(markers, capture, :panic, earlier?.panic, boot.panic, at)
+      and keeps_first(markers, capture, :hang, earlier?.hang, boot.hang, at)
+      and keeps_first(markers, capture, :ready, earlier?.ready, boot.ready, at)
+  }
+
+  what_counts_at(markers, capture, at)
+  scan.one_more_byte(markers, capture, at)
+}
+
 proof fn scan_is_right(markers: Markers, capture: [u8], count: Size) {
   require count <= capture.size <= Size.max_items()
   claim is_right_so_far(markers, capture, count, scan.scan_capture(markers, capture, count))
@@ -56,7 +103,8 @@ proof fn scan_is_right(markers: Markers, capture: [u8], count: Size) {
 
   if count > 0 {
     scan_is_right(markers, capture, count - 1)
-    markers_end_is_right(markers, capture, count - 1)
+    what_counts_at(markers, capture, count - 1)
+    one_more_string(markers, capture, count - 1)
     scan.one_more_byte(markers, capture, count - 1)
   }
 }

@@ -65,10 +65,18 @@ pub proof fn window_continues(markers: Markers, capture: [u8], window: Window, c
 pub spec fn after_marker_at(markers: Markers, capture: [u8], at: Size) -> Tracker {
   require at < capture.size <= Size.max_items()
 
-  var tracker = scan_capture(markers, capture, at).tracker
+  tracker = scan_capture(markers, capture, at).tracker
   index = markers.longest_at(capture, at) else return tracker
-  tracker.see_marker(sighting_of(markers, index, at), timestamps.time_at(capture, at))
-  tracker
+  after_marker(tracker, sighting_of(markers, index, at), timestamps.time_at(capture, at))
+}
+
+fn after_marker(tracker: Tracker, sighting: Sighting, stamp: Micros?) -> Tracker {
+  claim never panics
+  claim terminates
+
+  var next = copy tracker
+  next.see_marker(sighting, stamp)
+  next
 }
 
 pub spec fn adds_time(before: Times?, seen: Int?, after: Times?) -> Bool {
@@ -107,6 +115,9 @@ pub proof fn one_more_byte(markers: Markers, capture: [u8], at: Size) {
     scan_bytes.given(markers, whole, at + 1, Tracker {}).after(i).progress
       == scan_bytes.given(markers, whole, at, Tracker {}).after(i).progress
   }
+
+  prove scan_bytes.given(markers, whole, at + 1, Tracker {}).after(at).progress == before
+  prove scan_bytes.given(markers, whole, at + 1, Tracker {}).after(at + 1).progress == after
 }
 
 pub spec fn differ_only_in_times(a: Tracker, b: Tracker) -> Bool {

@@ -37,7 +37,16 @@ fn Stages.reach(edit self, stage: Stage) {
 }
 
 // Returns the one that's latest in the user's list, which needn't be the last one to be printed.
-pub fn Stages.furthest(self) -> Sighting? { @list.max_by(stage => stage.sighting.marker)?.sighting }
+pub fn Stages.furthest(self) -> Sighting? {
+  claim if result is some(furthest) {
+    @list.any(stage => stage.sighting == furthest)
+      and @list.all(stage => stage.sighting.marker <= furthest.marker)
+  } else {
+    @list.size == 0
+  }
+
+  @list.max_by(stage => stage.sighting.marker)?.sighting
+}
 
 // What an attempt has shown: its banner, its stages, and the first string of each other kind.
 pub data Boot {
@@ -125,6 +134,11 @@ fn Boot.time_so_far(self, stamp: Micros?) -> Micros? {
 }
 
 fn Boot.see_string(edit self, sighting: Sighting, stamp: Micros?) {
+  // What a board prints once it's up or has panicked can't make its boot look further or slower.
+  claim if old @panic is not none or old @ready is not none {
+    @stages == old @stages and @took == old @took
+  }
+
   if not @is_decided() {
     time = @time_so_far(stamp)
     if sighting.kind is :stage { @stages.reach(Stage { sighting, time }) }

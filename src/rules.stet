@@ -1,11 +1,11 @@
 // The rules in NOTES.md, stated in terms of a capture's bytes. They're proved of the plain scan,
 // and `Splitter.finish` claims that any way of reading the capture gives that scan's attempts.
-import ./attempts { Attempt, Boot, Sighting, Times }
+import ./attempts { Attempt, Boot, Sighting, Stage, Times }
 import ./markers { Kind, Markers }
 import ./scan
 import ./timestamps
 
-part proofs/rules
+part proofs/rules, proofs/stages
 
 // A marker that starts before `start` reaches as far as `end`.
 spec fn is_enclosed(markers: Markers, capture: [u8], start: Int, end: Int) -> Bool {
@@ -166,4 +166,71 @@ pub proof fn no_timestamp_means_no_time(markers: Markers, capture: [u8], attempt
     and (attempt.elapsed() is none) == has_no_time(capture, attempt.start(), attempt.end)
 
   times_are_right(markers, capture, capture.size)
+}
+
+// The string at `at`, in the attempt that begins at `from`, has this time. It runs from the first
+// to the highest of the timestamps that start at or before the string, and is none if there aren't
+// any.
+spec fn is_time_of(capture: [u8], time: Int?, from: Size, at: Int) -> Bool {
+  require capture.size <= Size.max_items()
+
+  if not from <= at < capture.size { return false }
+  micros = time else return has_no_time(capture, from, at + 1)
+  any times: Times {
+    are_times_in(capture, times, from, at + 1) and micros == times.highest - times.first
+  }
+}
+
+// Where a boot's first panic or ready string starts, if it has one.
+spec fn deciding_start(boot: Boot) -> Size? {
+  panic = boot.panic else return boot.ready?.start
+  min(panic.start, boot.ready?.start else panic.start)
+}
+
+// This is a stage's first appearance in `from..to`, with its time.
+spec fn is_first_appearance(
+  markers: Markers,
+  capture: [u8],
+  stage: Stage,
+  from: Size,
+  to: Int,
+) -> Bool {
+  require capture.size <= Size.max_items()
+
+  seen = stage.sighting
+  from <= seen.start < to
+    and is_real(markers, capture, :stage, seen)
+    and is_time_of(capture, stage.time, from, seen.start)
+    and every at in from..seen.start { not counts_at(markers, capture, seen.marker, at) }
+}
+
+// A boot that runs up to `end` has reached just the stages that start in it before any deciding
+// string, and it took that string's time. So nothing that starts after that string has a say.
+spec fn has_right_stages(markers: Markers, capture: [u8], boot: Boot, end: Int) -> Bool {
+  require capture.size <= Size.max_items()
+
+  from = boot.banner.start
+  to = deciding_start(boot) else end
+  (every stage in boot.stages.list { is_first_appearance(markers, capture, stage, from, to) })
+    and (every at in from..to {
+      every index in 0..markers.list.size {
+        if counts_at(markers, capture, index, at) and markers.list[index].kind is :stage {
+          boot.stages.has(index)
+        }
+      }
+    })
+    and if deciding_start(boot) is some(at) {
+      is_time_of(capture, boot.took, from, at)
+    } else {
+      boot.took is none
+    }
+}
+
+pub proof fn stages_and_times_match_the_capture(markers: Markers, capture: [u8]) {
+  require capture.size <= Size.max_items()
+  claim every attempt in scan.attempts_of(markers, capture) {
+    has_right_stages(markers, capture, attempt.boot, attempt.end)
+  }
+
+  stages_are_right(markers, capture, capture.size)
 }

@@ -3,7 +3,9 @@ import ./attempts { Attempt, Outcome }
 import ./markers { Marker }
 import ./summary { Step }
 
-spec fn stage_steps(markers: [Marker]) -> [Step] {
+pub spec fn stage_steps(markers: [Marker]) -> [Step] {
+  claim every step in result { step is :stage(_) }
+
   last = markers.last() else return []
   index = Size.of(markers.size - 1) else return []
   stage_steps(markers[..index]) + if last.kind is :stage { [Step.stage(index)] } else { [] }

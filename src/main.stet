@@ -74,12 +74,26 @@ spec fn Options.lists(self, markers: [Marker]) -> Bool {
     }
 }
 
+// Each stage among the markers was first typed before the ones that follow it were.
+spec fn Options.orders(self, markers: [Marker]) -> Bool {
+  every j in 0..markers.size {
+    every i in 0..j {
+      every at in 0..@stages.size {
+        if markers[i].kind is :stage and is_typed_as(markers[j], :stage, @stages[at]) {
+          any earlier in 0..at { is_typed_as(markers[i], :stage, @stages[earlier]) }
+        }
+      }
+    }
+  }
+}
+
 fn typed_marker(kind: Kind, text: Argument) -> Marker {
   Marker { kind, text: system.raw_name_bytes(text) }
 }
 
 fn markers_from(options: Options) -> Markers {
   claim if succeeds { options.lists(result.list) }
+  claim if succeeds { options.orders(result.list) }
 
   // The only reasons to refuse markers are those of `Markers.new`, for the ones that were typed.
   claim before Markers.new(given) { options.lists(given) }
@@ -90,6 +104,14 @@ fn markers_from(options: Options) -> Markers {
     + options.hangs.map(text => typed_marker(:hang, text))
     + options.readies.map(text => typed_marker(:ready, text))
     + options.stages.map(text => typed_marker(:stage, text))
+
+  // The stages come last, in the order that they were typed.
+  spec first = given.size - options.stages.size
+  prove every at in 0..first { given[at].kind is not :stage }
+  prove every at in 0..options.stages.size {
+    is_typed_as(given[first + at], :stage, options.stages[at])
+  }
+
   Markers.new(given) catch e {
     fail Failure.bad_markers(match e {
       markers.Conflict(both) =>
@@ -137,7 +159,9 @@ fn read_capture<E>(options: Options, handle: fn([u8]) fails E) {
 
 fn run(options: Options) {
   claim before Pipeline.new(markers, is_timed) {
-    options.lists(markers.list) and is_timed == (options.times or options.stages.size > 0)
+    options.lists(markers.list)
+      and options.orders(markers.list)
+      and is_timed == (options.times or options.stages.size > 0)
   }
 
   claim Pipeline.new.calls.size <= 1

@@ -47,6 +47,19 @@ pub spec fn Markers.is_longest_at(self, index: Int, text: [u8], at: Int) -> Bool
   }
 }
 
+// Each marker in the list was first given before the ones that follow it were.
+pub spec fn keeps_order(list: [Marker], given: [Marker]) -> Bool {
+  every j in 0..list.size {
+    every i in 0..j {
+      every at in 0..given.size {
+        if given[at] == list[j] {
+          any earlier in 0..at { given[earlier] == list[i] }
+        }
+      }
+    }
+  }
+}
+
 // A marker that's given twice counts once, and keeps its first place.
 pub fn Markers.new(given: [Marker]) -> Markers {
   claim if succeeds {
@@ -56,6 +69,8 @@ pub fn Markers.new(given: [Marker]) -> Markers {
   claim if succeeds {
     every marker in result.list { given.has(marker) }
   }
+
+  claim if succeeds { keeps_order(result.list, given) }
 
   // It's refused as a conflict just when one text is given as two kinds.
   claim (fails Conflict) == any a in given {

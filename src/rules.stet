@@ -1,8 +1,11 @@
 // The rules in NOTES.md, stated in terms of a capture's bytes. They're proved of the plain scan,
 // and `Splitter.finish` claims that any way of reading the capture gives that scan's attempts.
-import ./attempts { Attempt, Boot, Sighting, Stage, Times }
-import ./markers { Kind, Markers }
+import ./attempts { Attempt, Boot, Outcome, Sighting, Stage, Times }
+import ./figures
+import ./layout
+import ./markers { Kind, Marker, Markers }
 import ./scan
+import ./summary { Step }
 import ./timestamps
 
 part proofs/rules, proofs/stages
@@ -233,4 +236,23 @@ pub proof fn stages_and_times_match_the_capture(markers: Markers, capture: [u8])
   }
 
   stages_are_right(markers, capture, capture.size)
+}
+
+// Each attempt is counted under exactly one of the summary's steps, so its columns add up to the
+// totals.
+pub proof fn summary_adds_up(markers: Markers, capture: [u8], outcome: Outcome) {
+  require capture.size <= Size.max_items()
+
+  spec all = scan.attempts_of(markers, capture)
+  spec steps = figures.steps_in_order(markers.list)
+  claim every attempt in all { has_one_step(steps, attempt) }
+  claim steps.sum(step => figures.ended_count(all, step, outcome))
+    == layout.outcome_count(all, outcome)
+
+  stages_and_times_match_the_capture(markers, capture)
+  prove every attempt in all { has_one_step(steps, attempt) } by {
+    one_step_is_furthest(markers.list, attempt)
+  }
+
+  columns_add_up(steps, all, outcome)
 }

@@ -95,8 +95,13 @@ pub proof fn one_more_attempt(
   require before.is_of(marker_count, earlier), is_added(before, after, earlier.size + 1, attempt)
   claim after.is_of(marker_count, earlier + [attempt])
 
+  // Each step's tally stands alone: the banner's,
   one_more_in_tally(before.banner, after.banner, earlier, attempt, :banner)
+
+  // the one for ready,
   one_more_in_tally(before.ready, after.ready, earlier, attempt, :ready)
+
+  // and every stage's.
   prove every index in 0..after.stages.size {
     after.stages[index].is_of(earlier + [attempt], :stage(index))
   } by {

@@ -1,7 +1,8 @@
 # bootsplit
 
 Splits a serial console capture into boot attempts at the banners that you list, and says how each
-one ended: ready, panicked, reset before ready, or still running.
+one ended: ready, panicked, reset before ready, or still running. It can also say how far each boot
+got, and how long it took.
 
 Build it with `stet build -o bootsplit`, and try it on a small capture:
 
@@ -23,7 +24,28 @@ It prints:
     4 attempts in 214 bytes: 1 ready, 1 panicked, 1 reset before ready, 1 still running (1 with a hang string)
     pending: panic "Kernel panic" at 205, cut off after 9 of its 12 bytes
 
-- **Markers.** At least one `--banner` is needed, and each of the four options can be repeated.
+To see how far the boots got, list some strings that a boot prints on its way, in boot order:
+
+    ./bootsplit -b U-Boot -p 'Kernel panic' -r login: --stage Linux --stage init night.log
+
+That prints:
+
+    ATTEMPT       START         END       ELAPSED          TOOK  OUTCOME             SEEN
+          1           0          63     4.250000s     4.250000s  ready               banner "U-Boot", stage "init" at 51, ready "login:" at 56
+          2          63         127     1.300000s     1.300000s  panicked            banner "U-Boot", stage "Linux" at 93, panic "Kernel panic" at 114
+          3         127         190    22.000000s             -  reset before ready  banner "U-Boot", stage "Linux" at 157
+          4         190         214             -             -  still running       banner "U-Boot"
+
+    4 attempts in 214 bytes: 1 ready, 1 panicked, 1 reset before ready, 1 still running
+    pending: panic "Kernel panic" at 205, cut off after 9 of its 12 bytes
+
+     REACHED  PANICKED     RESET   RUNNING       FASTEST          MEAN       SLOWEST        IN  STEP
+           4         0         0         1             -             -             -         -  banner
+           3         1         1         0     0.000000s     0.000000s     0.000000s         1  stage "Linux"
+           1         0         0         0     4.250000s     4.250000s     4.250000s         1  stage "init"
+           1         0         0         0     4.250000s     4.250000s     4.250000s         1  ready
+
+- **Markers.** At least one `--banner` is needed, and each of the five kinds can be repeated.
   They're matched byte for byte, anywhere in a line. List only the first banner that a boot prints,
   since each one begins an attempt. Join text that starts with a dash to its option, as in
   `--panic='---[ end'`.
@@ -42,6 +64,18 @@ It prints:
 - **The table.** START and END are byte offsets from 0, and END isn't included. ELAPSED runs from
   the attempt's first kernel timestamp to its highest, and ignores a logger's times of day. SEEN has
   the banner, and the first panic, hang and ready string. A hang string decides no outcome.
+- **Stages.** An attempt's deciding string is its first panic or ready string. It reaches each
+  `--stage` (`-s`) that it prints before that, and SEEN shows the one that's latest in your list. A
+  stage decides no outcome, but it's a marker, so `-s 'U-Boot 2024'` hides the banner `U-Boot` in
+  it.
+- **Times.** `--times` (`-t`), or any stage, adds TOOK and the summary. A string's time runs from
+  the attempt's first timestamp to the highest one that starts at or before the string, and TOOK is
+  the deciding string's. So a string on a line with no timestamp, like `login:`, may get too low a
+  time.
+- **The summary.** REACHED counts all attempts for the banner, those that reached a stage, and those
+  classed ready. PANICKED, RESET and RUNNING count each other attempt under its furthest stage, or
+  under the banner if it reached none. FASTEST, MEAN and SLOWEST cover the attempts in REACHED that
+  have a time for the step, and IN is the slowest one's number.
 - **Exceptions.** A marker inside a longer one doesn't count, whatever their kinds. So with
   `--panic BUG: --hang 'BUG: soft lockup'`, a soft lockup isn't a panic. To have both count, give a
   hang string without the panic string in it, as in `--hang 'soft lockup'`.
@@ -65,18 +99,25 @@ count.
 - Its elapsed time runs from the first timestamp that starts in its range to the highest one there,
   and it has none just when there's no such timestamp. All text in the timestamp format of NOTES.md
   is read as its value in microseconds, and no other text is.
+- It reaches just the stages that start in it before any deciding string, each at its first
+  appearance. Their times and TOOK come from just the timestamps in its range that start at or
+  before the string. So no stage or timestamp that starts after the deciding string changes them.
 - Only whole markers are matched. The pending markers are just those that the capture's end cuts
   off. Each is listed once, from the earliest place where it's cut off.
 
-**The table** (src/layout.stet and src/pipeline.stet)
+**The table** (src/layout.stet, src/figures.stet and src/pipeline.stet)
 - Its text is a numbered row for each of those attempts, totals that count those rows, and a line
-  for each pending marker.
+  for each pending marker. The stage in a row is the reached one that's latest in the list.
+- With times and any attempts, the summary follows. Its counts, its fastest and slowest times, its
+  exact mean and the slowest attempt's number are those of all the attempts. Each attempt that isn't
+  ready is counted under exactly one step, so PANICKED, RESET and RUNNING add up to the totals.
 - Not a byte of it depends on how the capture is split into reads.
 - Between reads, fewer bytes are held back than the longest marker has, or than 32 if that's more.
 
 **The command** (src/main.stet)
 - The markers are just the bytes in the parsed options, each of the kind that its option names.
-  They're refused as a conflict just when one text is given as two kinds.
+  They're refused as a conflict just when one text is given as two kinds. The stages keep the order
+  in which they were first given, and times are shown just when there's `--times` or a stage.
 - Each piece of the table's text is written to standard output when it's made, and the run writes
   nothing else there. If reading stops early after some bytes, the table is still finished, unless
   a write fails. It's finished only once, and nothing more is written after that or a failed write.
@@ -101,4 +142,4 @@ The whole command is also compared with an independent model, on generated optio
 and the built program is run on a gigabyte. Its speed and its total memory were measured by hand.
 
 Three things are checked as it runs: that a capture is under 64 PiB, that the counts of attempts
-don't overflow, and that each marker in a row is one that the table has a name for.
+don't overflow, and that each marker in a row or the summary is one that the table knows.

@@ -16,11 +16,13 @@ None.
 8. The printed rows, totals, pending lines and summary say just what was found, for the markers
    that were given.
 9. Once a serial port has given a byte, the run never exits with 0 because the port reported an end.
-10. The tool never writes its table into the file that it's reading.
+10. The tool never writes its table into the file that it's reading, and `--save` never empties it.
 11. In the summary, every attempt that isn't ready is counted as panicked, reset or running under
     exactly one step, so those columns add up to the totals.
 12. No stage or timestamp that starts after an attempt's deciding string, which is its first panic
     or ready string, changes its furthest stage or its times, other than ELAPSED.
+13. After a run with `--save` that exits with 0, PATH holds exactly the bytes that were printed.
+14. Without `--save`, no file is written.
 
 ## Other rules
 - A marker that lies wholly inside a longer one in the capture doesn't count, whatever their kinds.
@@ -82,3 +84,14 @@ None.
 - After a signal, finishing the table has no time limit, so it waits for a slow disk or a slow
   reader of its output. A second Ctrl-C ends the run at once, with the table unfinished. A run that
   fails after a signal ends by that signal, in place of exit code 2 or 3.
+- `--save` empties PATH only once the options and markers are accepted and the capture is open, and
+  doesn't wait for its first byte. A capture that's a folder, or is standard output, is refused
+  before that. One whose first read fails leaves PATH empty.
+- A PATH that's the capture or standard output, under any name or link, is refused with exit code 2
+  and left as it was. That goes for a pipe too, but a terminal or another character device may be
+  both. It isn't compared with standard error, so `2> PATH` does put messages there.
+- Text that can't be written to PATH isn't printed. Text that can't be printed is already in PATH.
+- If PATH is removed, replaced or changed in size during the run, the table is still printed to its
+  end, and then the exit code is 3. A change in place that keeps its size isn't noticed.
+- As with the shell's `>`, PATH may be a link, a device or a pipe, and it isn't synced to the disk.
+  A named pipe is waited for until it has a reader, and only a second Ctrl-C ends that wait.

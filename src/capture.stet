@@ -20,45 +20,56 @@ const compared_size = 4096
 // How far a file has been read, and the bytes just before there.
 type Bookmark { at: Size = 0, recent: List<u8> = [] }
 
-// Reads to the end of a file, a pipe or a device, or of standard input if there's no path.
-pub fn read<E>(path: Path?, handle: fn([u8]) fails E) {
+// A capture that's open, and that nothing has been read from yet.
+pub type Capture { source: Source }
+
+// Standard input is a stream unless it's redirected from the start of a file that's only read.
+type Source = opened(io.File, io.Stat) | input_stream(io.Reader, io.Stat?)
+
+// Opens a file, a pipe or a device, or standard input if there's no path. It waits for no bytes.
+pub fn open(path: Path?) -> Capture {
   opened: io.File? = if path is some(named) { io.open(named) } else { io.open_stdin() }
   file = take opened else {
     // This may still be a file, if it's open for writing too or some of it has been read.
     input = io.stdin()
     stat = io.stat("/dev/stdin")
-    if stat is some(known) { refuse_if_output(input.name, known) }
-
-    // A terminal is known for a device even on a system that has no /dev/stdin.
-    is_device = Terminal.is_terminal(:input) or stat?.kind is some(:char_device)
-    read_stream(input, is_device, handle)
-    return
+    if stat is some(known) { refuse_if_unfit(input.name, known) }
+    return Capture { source: :input_stream(input, stat) }
   }
 
   stat = file.stat()
-  refuse_if_output(file.name, stat)
+  refuse_if_unfit(file.name, stat)
+  Capture { source: :opened(file, stat) }
+}
 
-  // A file in /proc has no size, and reading it again may take new bytes from it, as from a pipe.
-  if stat.kind is :file and stat.size > 0 {
-    var bookmark = Bookmark {}
-    bookmark.read_on(file, handle)
-  } else {
-    read_stream(file.reader(), stat.kind is :char_device, handle)
+// Reads to the capture's end.
+pub fn Capture.read<E>(take self, handle: fn([u8]) fails E) {
+  match take @source {
+    // A file in /proc has no size, and reading it again may take new bytes from it, as from a pipe.
+    :opened(file, stat) => if stat.kind is :file and stat.size > 0 {
+      var bookmark = Bookmark {}
+      bookmark.read_on(file, handle)
+    } else {
+      read_stream(file.reader(), stat.kind is :char_device, handle)
+    }
+    :input_stream(input, stat) => {
+      // A terminal is known for a device even on a system that has no /dev/stdin.
+      is_device = Terminal.is_terminal(:input) or stat?.kind is some(:char_device)
+      read_stream(input, is_device, handle)
+    }
   }
 }
 
 // Reads a file as it grows, until the task is canceled. What's in the file by then is all read.
-pub fn follow<E>(path: Path, handle: fn([u8]) fails E) {
-  file = io.open(path)
-  stat = file.stat()
-  refuse_if_output(file.name, stat)
-
-  // A pipe or a device waits for its next bytes by itself.
-  if stat.kind is not :file {
-    read_stream(file.into_reader(), stat.kind is :char_device, handle)
-    return
+pub fn Capture.follow<E>(take self, handle: fn([u8]) fails E) {
+  if @source is :opened(file, stat) and stat.kind is :file {
+    follow_file(file, handle)
+  } else {
+    @read(handle)  // A pipe or a device waits for its next bytes by itself.
   }
+}
 
+fn follow_file<E>(file: io.File, handle: fn([u8]) fails E) {
   var bookmark = Bookmark {}
   loop {
     is_last_round = tasks.is_canceled()
@@ -72,8 +83,11 @@ pub fn follow<E>(path: Path, handle: fn([u8]) fails E) {
   }
 }
 
-// Only a regular file is refused, since one terminal is often both the input and the output.
-fn refuse_if_output(name: Str, capture: io.Stat) {
+fn refuse_if_unfit(name: Str, capture: io.Stat) {
+  // A folder can be opened, and would only fail at its first read.
+  if capture.kind is :folder { fail io.Error { path: name, reason: :is_folder } }
+
+  // Only a regular file is refused, since one terminal is often both the input and the output.
   if capture.kind is :file and io.stat("/dev/stdout") is some(out) and out.is_same_file(capture) {
     fail SameAsOutput { name }
   }

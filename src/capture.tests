@@ -42,9 +42,9 @@ data Reading { bytes: List<u8> = [], has_failed: Bool = false }
 fn read_slowly(follow_for: Duration?) -> Reading {
   var reading = Reading {}
   (if follow_for is some(duration) {
-    tasks.limit_waits(duration, () => follow("live.log", chunk => reading.add_slowly(chunk)))
+    tasks.limit_waits(duration, () => open("live.log").follow(chunk => reading.add_slowly(chunk)))
   } else {
-    read("live.log", chunk => reading.add_slowly(chunk))
+    open("live.log").read(chunk => reading.add_slowly(chunk))
   }) catch _ {
     reading.has_failed = true
   }

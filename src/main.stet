@@ -9,7 +9,7 @@ import io
 import sockets
 import system
 import tasks
-import ./capture
+import ./capture { Capture }
 import ./markers { Kind, Marker, Markers }
 import ./pipeline { Pipeline }
 import ./report
@@ -148,13 +148,21 @@ fn print_rest(take pipeline: Pipeline) {
   print(pipeline.finish())
 }
 
-fn read_capture<E>(options: Options, handle: fn([u8]) fails E) {
-  path = options.file?.path()
-  if options.follow and path is some(growing) {
-    capture.follow(growing, handle)
-  } else {
-    capture.read(path, handle)
+fn open_capture(options: Options) -> Capture {
+  capture.open(options.file?.path()) catch e {
+    fail Failure.read_failed(match e {
+      io.Error(error) => read_problem(error)
+      capture.SameAsOutput(file) => "\"{file.name}\": it's the same file as standard output"
+    })
   }
+}
+
+fn read_problem(error: io.Error) -> Text {
+  if error.reason is :canceled { "interrupted before the capture ended" } else { "{error}" }
+}
+
+fn read_capture<E>(take input: Capture, options: Options, handle: fn([u8]) fails E) {
+  if options.follow { input.follow(handle) } else { input.read(handle) }
 }
 
 fn run(options: Options) {
@@ -179,6 +187,7 @@ fn run(options: Options) {
   claim print_rest called
     or last Pipeline.is_empty returned true
     or markers_from failed _
+    or open_capture failed _
     or print_rows failed _
 
   // It only succeeds if the whole capture was read and the whole table was written.
@@ -186,15 +195,14 @@ fn run(options: Options) {
 
   is_timed = options.times or not options.stages.is_empty()
   var pipeline = Pipeline.new(markers_from(options), is_timed)
+  input = open_capture(options)
   var problem: Text? = none
-  read_capture(options, chunk => print_rows(edit pipeline, chunk)) catch e {
+  read_capture(input, options, chunk => print_rows(edit pipeline, chunk)) catch e {
     problem = match e {
-      io.Error { reason: :canceled, .. } => "interrupted before the capture ended"
-      io.Error(error) => "{error}"
+      io.Error(error) => read_problem(error)
       capture.Changed(file) => "\"{file.name}\": it was cut or rewritten while it was being read"
       capture.DeviceStopped(device) => "\"{device.name}\": the device stopped giving input, "
         + "and a serial port needs `stty raw -echo` first"
-      capture.SameAsOutput(file) => "\"{file.name}\": it's the same file as standard output"
       Failure(failure) => fail failure
     }
   }

@@ -42,6 +42,14 @@ pub fn open(path: Path?) -> Capture {
   Capture { source: :opened(file, stat) }
 }
 
+// This is none for a stream on standard input, on a system that has no /dev/stdin.
+pub fn Capture.stat(self) -> io.Stat? {
+  match @source {
+    :opened(_, stat) => stat
+    :input_stream(_, stat) => stat
+  }
+}
+
 // Reads to the capture's end.
 pub fn Capture.read<E>(take self, handle: fn([u8]) fails E) {
   match take @source {

@@ -1,5 +1,5 @@
 // bootsplit --banner TEXT [--panic TEXT] [--hang TEXT] [--ready TEXT] [--stage TEXT] [--times]
-//   [--follow] [FILE]
+//   [--follow] [--save PATH] [FILE]
 //
 // Reads a serial console capture, and prints a row for each boot attempt as it ends.
 must only panic explicitly
@@ -13,6 +13,7 @@ import ./capture { Capture }
 import ./markers { Kind, Marker, Markers }
 import ./pipeline { Pipeline }
 import ./report
+import ./table_file { TableFile }
 
 // A marker as std/cli gives it, with any bytes that aren't UTF-8 escaped.
 type Argument = Text where system.raw_name_bytes(it).size > 0, "can't be empty"
@@ -27,8 +28,9 @@ data Options {
   readies: List<Argument>,  // a string that shows that the board is ready
   // a string that a boot prints on its way, in boot order (implies --times)
   stages: List<Argument>,
-  times: Bool,   // say how long each boot took
-  follow: Bool,  // keep reading FILE as it grows, until Ctrl-C
+  times: Bool,      // say how long each boot took
+  follow: Bool,     // keep reading FILE as it grows, until Ctrl-C
+  save: cli.File?,  // write the table to PATH too, which is emptied first
 }
   where banners.size > 0, "at least one --banner is required",
     not follow or (file is some(named) and named.file() is not none), "--follow needs a FILE"
@@ -41,11 +43,12 @@ Options is cli.Cli {
   readies as "-r --ready TEXT",
   stages as "-s --stage TEXT",
   times as "-t --times",
-  follow as "-f --follow"
+  follow as "-f --follow",
+  save as "--save PATH"
 }
 
 // The ways that a run can fail. Each one holds the message for the user.
-type Failure = bad_markers(Text) | read_failed(Text) | write_failed(Text)
+type Failure = bad_markers(Text) | bad_save(Text) | read_failed(Text) | write_failed(Text)
 
 spec fn Options.texts_of(self, kind: Kind) -> [Argument] {
   match kind {
@@ -121,31 +124,52 @@ fn markers_from(options: Options) -> Markers {
   }
 }
 
+fn incomplete(error: io.Error) -> Failure { :write_failed("the table is incomplete: {error}") }
+
 // A row is printed even after a signal, since the splitter won't return its attempt again.
-fn print(text: Str) {
+fn print(text: Str, edit saved: TableFile?) {
   claim if succeeds { io.printed() == text.bytes }
 
   if text.is_empty() { return }
-  tasks.uncanceled(forever, () => io.write_stdout(text)) catch e {
-    fail Failure.write_failed("the table is incomplete: {e}")
+  tasks.uncanceled(forever, () => {
+    if edit saved is some(file) { file.add(text) }
+    io.write_stdout(text)
+  }) catch e {
+    fail incomplete(e)
   }
 }
 
-fn print_rows(edit pipeline: Pipeline, chunk: [u8]) {
+fn print_rows(edit pipeline: Pipeline, chunk: [u8], edit saved: TableFile?) {
   claim pipeline.splitter.pushed == old pipeline.splitter.pushed + chunk
   claim if succeeds {
     io.printed() is some(rows) and pipeline.written == old pipeline.written + rows
   }
 
-  print(pipeline.push(chunk))
+  print(pipeline.push(chunk), edit saved)
 }
 
-fn print_rest(take pipeline: Pipeline) {
+fn print_rest(take pipeline: Pipeline, edit saved: TableFile?) {
   claim if succeeds {
     io.printed() is some(rest) and (old pipeline).is_completed_by(rest)
   }
 
-  print(pipeline.finish())
+  print(pipeline.finish(), edit saved)
+}
+
+// Even after a signal, the file is needed for the end of the table.
+fn create_saved(options: Options, input: Capture) -> TableFile? {
+  path = (try options.save).path()
+  tasks.uncanceled(forever, () => table_file.create(path, input.stat())) catch e {
+    fail match e {
+      io.Error(error) => Failure.write_failed("the table can't be saved: {error}")
+      table_file.SameAsCapture(file) =>
+        Failure.bad_save("--save \"{file.name}\": it's the same file as the capture")
+    }
+  }
+}
+
+fn close_saved(take file: TableFile) {
+  file.close() catch e { fail incomplete(e) }
 }
 
 fn open_capture(options: Options) -> Capture {
@@ -179,8 +203,8 @@ fn run(options: Options) {
   claim never uses Pipeline.push except [print_rows]
 
   // The table ends once, and nothing is printed after that or after a write that failed.
-  claim before print_rows(_, _) { print_rest never called and print_rows never failed _ }
-  claim before print_rest(_) { print_rows never failed _ }
+  claim before print_rows(_, _, _) { print_rest never called and print_rows never failed _ }
+  claim before print_rest(_, _) { print_rows never failed _ }
   claim print_rest.calls.size <= 1
 
   // However reading ends, the table of any bytes is finished, unless it can't be written.
@@ -188,6 +212,7 @@ fn run(options: Options) {
     or last Pipeline.is_empty returned true
     or markers_from failed _
     or open_capture failed _
+    or create_saved failed _
     or print_rows failed _
 
   // It only succeeds if the whole capture was read and the whole table was written.
@@ -196,8 +221,9 @@ fn run(options: Options) {
   is_timed = options.times or not options.stages.is_empty()
   var pipeline = Pipeline.new(markers_from(options), is_timed)
   input = open_capture(options)
+  var saved = create_saved(options, input)
   var problem: Text? = none
-  read_capture(input, options, chunk => print_rows(edit pipeline, chunk)) catch e {
+  read_capture(input, options, chunk => print_rows(edit pipeline, chunk, edit saved)) catch e {
     problem = match e {
       io.Error(error) => read_problem(error)
       capture.Changed(file) => "\"{file.name}\": it was cut or rewritten while it was being read"
@@ -208,7 +234,8 @@ fn run(options: Options) {
   }
 
   // If reading stops early, as when a serial adapter is unplugged, what was read is still reported.
-  if problem is none or not pipeline.is_empty() { print_rest(pipeline) }
+  if problem is none or not pipeline.is_empty() { print_rest(pipeline, edit saved) }
+  if take saved is some(file) { close_saved(file) }
   if problem is some(message) { fail Failure.read_failed(message) }
 }
 
@@ -222,7 +249,7 @@ fn run_to_exit_code(options: Options) -> u8 {
 
   run(options) catch failure {
     return match failure {
-      :bad_markers(message) | :read_failed(message) => report_error(2, message)
+      :bad_markers(message) | :bad_save(message) | :read_failed(message) => report_error(2, message)
       :write_failed(message) => report_error(3, message)
     }
   }

@@ -3,7 +3,9 @@ import shlex
 import sim
 import tasks
 import unix
-import server/scenarios { becomes_true, CommandResult, run_command, start_command, write_file }
+import server/scenarios {
+  becomes_true, CommandResult, read_file, run_command, start_command, write_file,
+}
 import ./model
 import ./samples
 
@@ -526,6 +528,7 @@ test "a read that fails after any byte finishes the table for the bytes before i
     stages: [],
     times,
     follow: false,
+    save: none,
   }
 
   with Stdin = UnpluggedInput { input: received } {
@@ -828,5 +831,119 @@ test "a marker of any kind may have any bytes that an argument can" (drawn: List
     expect run_command(options, input: capture).stdout.ends_with(
       ": 1 ready, 1 panicked, 0 reset before ready, 0 still running (1 with a hang string)\n"
     )
+  })
+}
+
+const old_table = "OLD TABLE\n{"a row from last night\n".repeat(20)}"
+
+test "--save leaves the whole output in a file" with scenarios {
+  with_tool(() => {
+    options = "-b U-Boot -p 'Kernel panic' -r login: -s init --save table.txt night.log"
+    capture = """
+      U-Boot
+      [    0.000000] Linux
+      [    4.250000] init
+      login:
+      U-Boot
+      [    0.000000] Linux
+      [    1.300000] Kernel panic
+      U-Boot
+      Kernel pa
+      """
+    expected = """
+      ATTEMPT       START         END       ELAPSED          TOOK  OUTCOME             SEEN
+            1           0          55     4.250000s     4.250000s  ready               banner "U-Boot", stage "init" at 43, ready "login:" at 48
+            2          55         111     1.300000s     1.300000s  panicked            banner "U-Boot", panic "Kernel panic" at 98
+            3         111         127             -             -  still running       banner "U-Boot"
+
+      3 attempts in 127 bytes: 1 ready, 1 panicked, 0 reset before ready, 1 still running
+      pending: panic "Kernel panic" at 118, cut off after 9 of its 12 bytes
+
+       REACHED  PANICKED     RESET   RUNNING       FASTEST          MEAN       SLOWEST        IN  STEP
+             3         1         0         1             -             -             -         -  banner
+             1         0         0         0     4.250000s     4.250000s     4.250000s         1  stage "init"
+             1         0         0         0     4.250000s     4.250000s     4.250000s         1  ready
+
+      """
+    write_file("night.log", capture)
+    expect run_command(options) == CommandResult { stdout: expected }
+    expect read_file("table.txt") == expected
+
+    read_back = """
+      ATTEMPT       START         END       ELAPSED  OUTCOME             SEEN
+            1           0         604             -  ready               banner "ATTEMPT", ready "pending:" at 532
+            2         604        1002             -  still running       banner "REACHED"
+
+      2 attempts in 1,002 bytes: 1 ready, 0 panicked, 0 reset before ready, 1 still running
+
+      """
+    expect run_command("-b ATTEMPT -b REACHED -r pending: table.txt")
+      == CommandResult { stdout: read_back }
+  })
+}
+
+test "last night's table is replaced, but not by a run that's refused" with scenarios {
+  with_tool(() => {
+    write_file("table.txt", old_table)
+    expected = "0 attempts in 9 bytes: no banner was found\n"
+    expect run_command("-b U-Boot --save table.txt", input: "no boots\n")
+      == CommandResult { stdout: expected }
+    expect read_file("table.txt") == expected
+
+    (mistake, message) = each(
+      ("missing.log", "missing.log"),
+      ("-f missing.log", "missing.log"),
+      ("logs", "it's a folder"),
+      ("-f logs", "it's a folder"),
+      ("-p U-Boot", "also"),
+      ("--tims", "unknown option"),
+      ("--follow", "needs a FILE"),
+    )
+
+    for path in ["table.txt", "new.txt"] {
+      result = run_command("-b U-Boot --save {path} {mistake}", input: "U-Boot\n")
+      expect result.exit_code == 2 and result.stdout == "" and result.stderr.contains(message)
+    }
+
+    expect read_file("table.txt") == expected and read_file("new.txt") is none
+
+    read_back = """
+      ATTEMPT       START         END       ELAPSED  OUTCOME             SEEN
+            1           0          43             -  ready               banner "0 attempts", ready "no banner" at 23
+
+      1 attempt in 43 bytes: 1 ready, 0 panicked, 0 reset before ready, 0 still running
+
+      """
+    expect run_command("-b '0 attempts' -p 'last night' -r 'no banner' table.txt")
+      == CommandResult { stdout: read_back }
+  })
+}
+
+test "a dash or an empty PATH is a wrong option" with scenarios {
+  with_tool(() => {
+    result =
+      run_command("-b U-Boot {each("--save -", "--save=-", "--save ''", "--save=")} night.log")
+    expect result.exit_code == 2 and result.stdout == "" and result.stderr.contains("--save")
+  })
+}
+
+test "a PATH that can't be opened ends the run before the capture's first byte" with scenarios {
+  with_tool(() => {
+    (path, reason) =
+      each(("nowhere/table.txt", "no such file or folder"), ("logs", "it's a folder"))
+    process = start_command("-b U-Boot --save {path} {each("night.log", "-f night.log", "-")}")
+    expect result_of(process) == CommandResult {
+      exit_code: 3,
+      stderr: "bootsplit: the table can't be saved: \"{path}\": {reason}\n",
+    }
+  })
+}
+
+test "the table isn't saved over the capture" with scenarios {
+  with_tool(() => {
+    path = each("night.log", "./night.log", "logs/../night.log")
+    expect run_command("{marker_options} --save {path} {each("", "--follow")} night.log")
+      == refusal("--save \"{path}\": it's the same file as the capture")
+    expect read_file("night.log") == night
   })
 }

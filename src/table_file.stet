@@ -1,0 +1,26 @@
+// The file that `--save` keeps a copy of the table in.
+import file_changes
+import io
+
+// Writing to the file would spoil the capture, and the rows would be read back as boots.
+pub data SameAsCapture { name: Text }
+
+pub type TableFile { file: io.File }
+
+// Creates or empties the file, as a shell's `>` does.
+pub fn create(path: Path, capture: io.Stat?) -> TableFile {
+  // A terminal or /dev/null may be both, since what's written to one isn't read back from it.
+  if io.stat(path) is some(existing) and existing.kind is not :char_device {
+    if capture is some(read) and read.is_same_file(existing) {
+      fail SameAsCapture { name: path.display() }
+    }
+  }
+
+  TableFile { file: file_changes.create(path, durable: false) }
+}
+
+// The text isn't buffered, so other programs see it at once.
+pub fn TableFile.add(edit self, text: Str) { @file.add(text) }
+
+// Some network disks report a failed write only now.
+pub fn TableFile.close(take self) { @file.close() }

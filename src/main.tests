@@ -45,6 +45,8 @@ const night_table = """
 
   """
 
+const old_table = "OLD TABLE\n{"a row from last night\n".repeat(20)}"
+
 fn with_tool(scene: fn()) {
   scenarios.run(main, autostart: false, files: [("night.log", night), ("logs/a", "")], scene)
 }
@@ -774,11 +776,14 @@ test "any options and any capture print the model's table" (source: Source, size
   with_tool(() => {
     markers = samples.any_markers()
     times = sim.one_of(["", "", "-t", "--times"])
-    options = "{any_options_for(markers)} {times}"
+    save = each("", "--save table.txt")
+    options = "{any_options_for(markers)} {times} {save}"
     capture = samples.any_capture(size % 30)
     trace((options, capture))
-    expect run_on(source, options, capture)
-      == CommandResult { stdout: model.output(markers, capture, has_times_option: times != "") }
+    write_file("table.txt", old_table)
+    expected = model.output(markers, capture, has_times_option: times != "")
+    expect run_on(source, options, capture) == CommandResult { stdout: expected }
+    expect read_file("table.txt") == if save == "" { old_table } else { expected }
   })
 }
 
@@ -804,8 +809,10 @@ test "a device's end is only a success before its first byte" (source: DeviceSou
   with_tool(() => {
     markers = samples.any_markers()
     capture = samples.any_capture(size % 30)
-    result = run_on_device(source, any_options_for(markers), capture)
+    save = each("", "--save table.txt")
+    result = run_on_device(source, "{any_options_for(markers)} {save}", capture)
     expect result.stdout == model.output(markers, capture)
+    if save != "" { expect read_file("table.txt") == result.stdout }
     expect result.exit_code == if capture.is_empty() { 0 } else { 2 }
     expect result.stderr.contains("the device stopped giving input") == not capture.is_empty()
   })
@@ -833,8 +840,6 @@ test "a marker of any kind may have any bytes that an argument can" (drawn: List
     )
   })
 }
-
-const old_table = "OLD TABLE\n{"a row from last night\n".repeat(20)}"
 
 test "--save leaves the whole output in a file" with scenarios {
   with_tool(() => {
@@ -945,5 +950,89 @@ test "the table isn't saved over the capture" with scenarios {
     expect run_command("{marker_options} --save {path} {each("", "--follow")} night.log")
       == refusal("--save \"{path}\": it's the same file as the capture")
     expect read_file("night.log") == night
+  })
+}
+
+test "the saved table keeps up through the night, and a signal finishes it" with scenarios {
+  with_tool(() => {
+    write_file("table.txt", old_table)
+    write_file("live.log", "")
+    (signal, signal_code) = each((unix.SignalKind.int, 130), (:term, 143), (:hup, 129))
+    (source, exit_code) = each(("-", signal_code), ("-f live.log", 0))
+    process = start_command("{marker_options} -s init --save table.txt {source}")
+    expect becomes_true(1s, () => read_file("table.txt") == "")
+
+    process.type_text(night)
+    write_file("live.log", night)
+    expect becomes_true(1s, () => process.stdout().contains("reset before ready"))
+    expect read_file("table.txt") == process.stdout()
+
+    process.signal(signal)
+    expect process.wait_for_exit(1s) == exit_code
+    expected = model.output(night_markers + [Marker { kind: :stage, text: "init" }], night)
+    expect process.stdout() == expected and read_file("table.txt") == expected
+  })
+}
+
+test "a capture that's cut finishes the saved table, without the message" with scenarios {
+  with_tool(() => {
+    process = start_command("{marker_options} --save table.txt -f night.log")
+    _ = tasks.sleep(2s)
+    write_file("night.log", "")
+    expect result_of(process) == CommandResult {
+      ..refusal(`"night.log": it was cut or rewritten while it was being read`),
+      stdout: night_table,
+    }
+
+    expect read_file("table.txt") == night_table
+  })
+}
+
+// As when the terminal is closed on a run that's following a file.
+test "the table's end is saved even if it can't be printed" with scenarios {
+  with_tool(() => {
+    process = start_command("{marker_options} --save table.txt -f night.log")
+    _ = tasks.sleep(2s)
+    process.close_output()
+    process.signal(:hup)
+    expect process.wait_for_exit(1s) == 129
+    expect read_file("table.txt") == night_table
+  })
+}
+
+test "a full disk stops the run, and what wasn't saved isn't printed" with scenarios {
+  with_tool(() => {
+    process = start_command("{marker_options} --save table.txt -f night.log")
+    _ = tasks.sleep(2s)
+    rows = process.stdout()
+    is_at_end = each(false, true)
+    if not is_at_end { write_file("night.log", "{night}U-Boot") }
+    scenarios.main_host().edit_disk(disk => { disk.free_bytes = 10 })
+    if is_at_end { process.signal(:int) }
+    expect result_of(process) == CommandResult {
+      exit_code: if is_at_end { 130 } else { 3 },
+      stdout: rows,
+      stderr: "bootsplit: the table is incomplete: \"table.txt\": the disk is full\n",
+    }
+  })
+}
+
+test "whichever call to the disk fails, all that's printed is saved, or the run says so"
+    with scenarios {
+  with_tool(() => {
+    var exit_codes = Set<Int>()
+    for calls in 0..30 {
+      fail_disk_after(calls)
+      result = run_command("{marker_options} --save table{calls}.txt night.log")
+      scenarios.main_host().edit_disk(disk => { disk.failing_calls = [] })
+      saved = read_file("table{calls}.txt") else ""
+      _ = exit_codes.add(result.exit_code)
+      expect (result.exit_code == 3) == result.stderr.contains("table{calls}.txt")
+      expect saved.starts_with(result.stdout)
+      if result.exit_code != 3 { expect saved == result.stdout }
+      if result.exit_code == 0 { expect saved == night_table }
+    }
+
+    expect exit_codes == Set.of([0, 2, 3])
   })
 }

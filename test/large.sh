@@ -50,3 +50,9 @@ yes "U-Boot $(seq -s '' -f '<%g>' 1000 -1 1)" | head -n 1000 |
   "$PROGRAM" -b U-Boot $(seq -f '--stage=<%g>' 1000) | tail -n 1002 > out
 [ "$(grep -c '^    1000         0         0         0 ' out)" = 1000 ]
 grep -q '^    1000         0       999         1 .* stage "<1000>"$' out
+
+# A million rows are saved just as they're printed.
+yes U-Boot | head -n 1000000 | "$PROGRAM" -b U-Boot --times --save saved > table
+cmp table saved
+tail -n 5 saved > out
+expect_totals '999,999 reset before ready, 1 still running'

@@ -1,0 +1,101 @@
+#!/usr/bin/env python3
+# Has the built program, $PROGRAM, save its table to real files, links, pipes and devices.
+import itertools
+import os
+import signal
+import subprocess
+import time
+from pathlib import Path
+
+COMMAND = [os.environ["PROGRAM"], "-b", "U-Boot", "-r", "login:", "--times"]
+CAPTURE = b"U-Boot\nlogin:\nU-Boot\nlogin:\n" + b" " * 32
+OLD = b"a row from last night\n" * 100
+
+
+def run(*arguments, stdin=subprocess.DEVNULL, stdout=subprocess.PIPE):
+    result = subprocess.run(
+        [*COMMAND, *arguments], stdin=stdin, stdout=stdout, stderr=subprocess.PIPE, timeout=20
+    )
+    return result.returncode, result.stdout, result.stderr
+
+
+def is_refused(result, reason):
+    return result[0] == 2 and not result[1] and reason in result[2]
+
+
+def wait_until(condition):
+    deadline = time.monotonic() + 20
+    while not condition():
+        assert time.monotonic() < deadline, "it took too long"
+        time.sleep(0.02)
+
+
+def names_of(name):
+    os.symlink(name, f"{name}.symbolic")
+    os.link(name, f"{name}.hard")
+    return [name, os.path.abspath(name), f"{name}.symbolic", f"{name}.hard"]
+
+
+night, table = Path("night.log"), Path("table.txt")
+night.write_bytes(CAPTURE)
+table.write_bytes(OLD)
+night_names, table_names = names_of("night.log"), names_of("table.txt")
+os.mkfifo("pipe")
+TABLE = run("night.log")[1]
+
+# The file is emptied in place, so its links get the table too.
+for name in table_names:
+    table.write_bytes(OLD)
+    assert run("--save", name, "night.log") == (0, TABLE, b""), name
+    assert all(Path(other).read_bytes() == TABLE for other in table_names), name
+
+# PATH may be a device or a pipe.
+assert run("--save", os.devnull, "night.log") == (0, TABLE, b"")
+assert run("--save", os.devnull, os.devnull, stdout=subprocess.DEVNULL) == (0, None, b"")
+with subprocess.Popen(["timeout", "20", "cat", "pipe"], stdout=subprocess.PIPE) as reader:
+    assert run("--save", "pipe", "night.log") == (0, TABLE, b"")
+    assert reader.stdout.read() == TABLE
+
+if os.path.exists("/dev/full"):
+    message = b'bootsplit: the table is incomplete: "/dev/full": the disk is full\n'
+    assert run("--save", "/dev/full", "night.log") == (3, b"", message)
+
+# The capture is never emptied, however it's opened and whatever it's called.
+for name in night_names:
+    for operand, follow in itertools.product(night_names, [[], ["--follow"]]):
+        result = run("--save", name, *follow, operand)
+        assert is_refused(result, b"same file as the capture"), (name, operand, follow, result)
+
+    for mode, offset in itertools.product(["rb", "r+b"], [0, 7]):
+        with open(night, mode) as stdin:
+            stdin.seek(offset)
+            result = run("--save", name, stdin=stdin)
+        assert is_refused(result, b"same file as the capture"), (name, mode, offset, result)
+
+assert night.read_bytes() == CAPTURE
+assert is_refused(run("--save", "pipe", "pipe"), b"same file as the capture")
+
+# Last night's table outlasts a capture that's refused once it's open.
+table.write_bytes(OLD)
+with open(night, "ab") as stdout:
+    assert is_refused(run("--save", table, night, stdout=stdout), b"same file as standard output")
+assert is_refused(run("--save", table, stdin=os.open(".", os.O_RDONLY)), b"it's a folder")
+assert table.read_bytes() == OLD
+
+# PATH is emptied before a named pipe has a writer, and Ctrl-C finishes the table in it.
+for operands, exit_code in [(["pipe"], -signal.SIGINT), (["--follow", "live.log"], 0)]:
+    table.write_bytes(OLD)
+    Path("live.log").write_bytes(b"")
+    tool = subprocess.Popen(
+        [*COMMAND, "--save", table, *operands], stdout=subprocess.PIPE, stderr=subprocess.PIPE
+    )
+    try:
+        wait_until(lambda: table.read_bytes() == b"")
+        with open(operands[-1], "wb", buffering=0) as logger:
+            logger.write(CAPTURE)
+            wait_until(lambda: b"ready" in table.read_bytes())
+            tool.send_signal(signal.SIGINT)
+            printed, _ = tool.communicate(timeout=20)
+    finally:
+        tool.kill()
+    assert (tool.returncode, printed, table.read_bytes()) == (exit_code, TABLE, TABLE), operands

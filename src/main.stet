@@ -159,11 +159,14 @@ fn print_rest(take pipeline: Pipeline, edit saved: TableFile?) {
 // Even after a signal, the file is needed for the end of the table.
 fn create_saved(options: Options, input: Capture) -> TableFile? {
   path = (try options.save).path()
-  tasks.uncanceled(forever, () => table_file.create(path, input.stat())) catch e {
+  output = io.stat("/dev/stdout") catch e { fail Failure.bad_save("{e}") }
+  tasks.uncanceled(forever, () => table_file.create(path, input.stat(), output)) catch e {
     fail match e {
       io.Error(error) => Failure.write_failed("the table can't be saved: {error}")
       table_file.SameAsCapture(file) =>
         Failure.bad_save("--save \"{file.name}\": it's the same file as the capture")
+      table_file.SameAsOutput(file) =>
+        Failure.bad_save("--save \"{file.name}\": it's the same file as standard output")
     }
   }
 }

@@ -5,14 +5,21 @@ import io
 // Writing to the file would spoil the capture, and the rows would be read back as boots.
 pub data SameAsCapture { name: Text }
 
+// Each row would be written to the file twice.
+pub data SameAsOutput { name: Text }
+
 pub type TableFile { file: io.File }
 
 // Creates or empties the file, as a shell's `>` does.
-pub fn create(path: Path, capture: io.Stat?) -> TableFile {
-  // A terminal or /dev/null may be both, since what's written to one isn't read back from it.
+pub fn create(path: Path, capture: io.Stat?, output: io.Stat?) -> TableFile {
+  // A terminal or /dev/null may be shared, since it doesn't keep what's written to it.
   if io.stat(path) is some(existing) and existing.kind is not :char_device {
     if capture is some(read) and read.is_same_file(existing) {
       fail SameAsCapture { name: path.display() }
+    }
+
+    if output is some(written) and written.is_same_file(existing) {
+      fail SameAsOutput { name: path.display() }
     }
   }
 

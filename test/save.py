@@ -75,6 +75,17 @@ for name in night_names:
 assert night.read_bytes() == CAPTURE
 assert is_refused(run("--save", "pipe", "pipe"), b"same file as the capture")
 
+# Nor may PATH be standard output, which would get each row twice.
+for name, mode in itertools.product([*table_names, "/dev/stdout"], ["ab", "wb", "r+b"]):
+    table.write_bytes(OLD)
+    with open(table, mode) as stdout:
+        before = table.read_bytes()  # The mode of > has emptied it by now.
+        result = run("--save", name, night, stdout=stdout)
+    assert is_refused(result, b"same file as standard output"), (name, mode, result)
+    assert table.read_bytes() == before, (name, mode)
+
+assert is_refused(run("--save", "/dev/stdout", night), b"same file as standard output")
+
 # Last night's table outlasts a capture that's refused once it's open.
 table.write_bytes(OLD)
 with open(night, "ab") as stdout:

@@ -172,7 +172,13 @@ fn create_saved(options: Options, input: Capture) -> TableFile? {
 }
 
 fn close_saved(take file: TableFile) {
-  file.close() catch e { fail incomplete(e) }
+  file.close() catch e {
+    fail match e {
+      io.Error(error) => incomplete(error)
+      table_file.Changed(saved) =>
+        Failure.write_failed("\"{saved.name}\": it was changed while the table was being saved")
+    }
+  }
 }
 
 fn open_capture(options: Options) -> Capture {

@@ -1036,3 +1036,20 @@ test "whichever call to the disk fails, all that's printed is saved, or the run 
     expect exit_codes == Set.of([0, 2, 3])
   })
 }
+
+test "a run whose saved table was taken over by another run doesn't succeed" with scenarios {
+  with_tool(() => {
+    first = start_command("{marker_options} --save table.txt")
+    first.type_text(night)
+    _ = tasks.sleep(2s)
+    second = run_command("{marker_options} --times --save table.txt night.log")
+    expect second.exit_code == 0 and read_file("table.txt") == second.stdout
+
+    first.close_input()
+    expect result_of(first) == CommandResult {
+      exit_code: 3,
+      stdout: night_table,
+      stderr: "bootsplit: \"table.txt\": it was changed while the table was being saved\n",
+    }
+  })
+}

@@ -8,7 +8,10 @@ pub data SameAsCapture { name: Text }
 // Each row would be written to the file twice.
 pub data SameAsOutput { name: Text }
 
-pub type TableFile { file: io.File }
+// The path no longer leads to what was added, as when a second run has emptied the file.
+pub data Changed { name: Text }
+
+pub type TableFile { path: Path, file: io.File, size: Size = 0 }
 
 // Creates or empties the file, as a shell's `>` does.
 pub fn create(path: Path, capture: io.Stat?, output: io.Stat?) -> TableFile {
@@ -23,11 +26,20 @@ pub fn create(path: Path, capture: io.Stat?, output: io.Stat?) -> TableFile {
     }
   }
 
-  TableFile { file: file_changes.create(path, durable: false) }
+  TableFile { path, file: file_changes.create(path, durable: false) }
 }
 
 // The text isn't buffered, so other programs see it at once.
-pub fn TableFile.add(edit self, text: Str) { @file.add(text) }
+pub fn TableFile.add(edit self, text: Str) {
+  @file.add(text)
+  @size = Size.of(@size + text.size) else panic("a table is under 64 PiB")
+}
 
-// Some network disks report a failed write only now.
-pub fn TableFile.close(take self) { @file.close() }
+pub fn TableFile.close(take self) {
+  opened = @file.stat()
+  is_kept = opened.kind is not :file
+    or (io.stat(@path) is some(named) and named.is_same_file(opened) and named.size == @size)
+  if not is_kept { fail Changed { name: @file.name } }
+
+  @file.close()  // Some network disks report a failed write only now.
+}

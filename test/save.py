@@ -110,3 +110,24 @@ for operands, exit_code in [(["pipe"], -signal.SIGINT), (["--follow", "live.log"
     finally:
         tool.kill()
     assert (tool.returncode, printed, table.read_bytes()) == (exit_code, TABLE, TABLE), operands
+
+
+def replace_with_a_file_as_long():
+    Path("edited").write_bytes(b"x" * len(TABLE))
+    os.rename("edited", table)
+
+
+# A run doesn't succeed if PATH lost its table on the way, but it still prints all of it.
+for change in [table.unlink, replace_with_a_file_as_long, lambda: table.write_bytes(b"")]:
+    tool = subprocess.Popen(
+        [*COMMAND, "--save", table],
+        stdin=subprocess.PIPE,
+        stdout=subprocess.PIPE,
+        stderr=subprocess.PIPE,
+        bufsize=0,
+    )
+    tool.stdin.write(CAPTURE)
+    heading = tool.stdout.readline()
+    change()
+    rest, errors = tool.communicate(timeout=20)
+    assert (tool.returncode, heading + rest) == (3, TABLE) and b"table.txt" in errors, change

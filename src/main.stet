@@ -126,9 +126,22 @@ fn markers_from(options: Options) -> Markers {
 
 fn incomplete(error: io.Error) -> Failure { :write_failed("the table is incomplete: {error}") }
 
+// All that has been written to the saved file, if there is one.
+spec fn contents(saved: TableFile?) -> List<u8>? {
+  if saved is some(file) { some(file.added) } else { none }
+}
+
+spec fn extended(before: List<u8>?, text: [u8]) -> List<u8>? {
+  if before is some(bytes) { some(bytes + text) } else { none }
+}
+
 // A row is printed even after a signal, since the splitter won't return its attempt again.
 fn print(text: Str, edit saved: TableFile?) {
   claim if succeeds { io.printed() == text.bytes }
+  claim if succeeds { contents(saved) == extended(contents(old saved), text.bytes) }
+
+  // Text is saved before it's printed.
+  claim before io.write_stdout(_) { (old saved) is none or TableFile.add returned _ }
 
   if text.is_empty() { return }
   tasks.uncanceled(forever, () => {
@@ -142,7 +155,9 @@ fn print(text: Str, edit saved: TableFile?) {
 fn print_rows(edit pipeline: Pipeline, chunk: [u8], edit saved: TableFile?) {
   claim pipeline.splitter.pushed == old pipeline.splitter.pushed + chunk
   claim if succeeds {
-    io.printed() is some(rows) and pipeline.written == old pipeline.written + rows
+    io.printed() is some(rows)
+      and pipeline.written == old pipeline.written + rows
+      and contents(saved) == extended(contents(old saved), rows)
   }
 
   print(pipeline.push(chunk), edit saved)
@@ -150,7 +165,9 @@ fn print_rows(edit pipeline: Pipeline, chunk: [u8], edit saved: TableFile?) {
 
 fn print_rest(take pipeline: Pipeline, edit saved: TableFile?) {
   claim if succeeds {
-    io.printed() is some(rest) and (old pipeline).is_completed_by(rest)
+    io.printed() is some(rest)
+      and (old pipeline).is_completed_by(rest)
+      and contents(saved) == extended(contents(old saved), rest)
   }
 
   print(pipeline.finish(), edit saved)
@@ -158,6 +175,18 @@ fn print_rest(take pipeline: Pipeline, edit saved: TableFile?) {
 
 // Even after a signal, the file is needed for the end of the table.
 fn create_saved(options: Options, input: Capture) -> TableFile? {
+  claim if succeeds {
+    contents(result) == if options.save is none { none } else { some([]) }
+  }
+
+  claim before table_file.create(path, capture, output) {
+    options.save is some(named)
+      and path == named.path()
+      and capture == input.stat()
+      and last io.stat(_) returned found
+      and found == output
+  }
+
   path = (try options.save).path()
   output = io.stat("/dev/stdout") catch e { fail Failure.bad_save("{e}") }
   tasks.uncanceled(forever, () => table_file.create(path, input.stat(), output)) catch e {
@@ -171,12 +200,15 @@ fn create_saved(options: Options, input: Capture) -> TableFile? {
   }
 }
 
-fn close_saved(take file: TableFile) {
+fn close_saved(take saved: TableFile?) {
+  claim if succeeds { (old saved) is none or TableFile.close returned _ }
+
+  file = take saved else return
   file.close() catch e {
     fail match e {
       io.Error(error) => incomplete(error)
-      table_file.Changed(saved) =>
-        Failure.write_failed("\"{saved.name}\": it was changed while the table was being saved")
+      table_file.Changed(lost) =>
+        Failure.write_failed("\"{lost.name}\": it was changed while the table was being saved")
     }
   }
 }
@@ -225,7 +257,19 @@ fn run(options: Options) {
     or print_rows failed _
 
   // It only succeeds if the whole capture was read and the whole table was written.
-  claim if succeeds { read_capture returned _ and print_rest returned _ }
+  claim if succeeds {
+    read_capture returned _ and print_rest returned _ and close_saved returned _
+  }
+
+  // The only file that's ever written is the one for --save, once the markers are accepted and the
+  // capture is open.
+  claim never uses files except [files.read, table_file.create, TableFile.add, TableFile.close]
+  claim never uses TableFile.add except [print_rows, print_rest]
+  claim if options.save is none { table_file.create never called }
+
+  claim before table_file.create(_, _, _) {
+    markers_from returned _ and open_capture returned _ and read_capture never called
+  }
 
   is_timed = options.times or not options.stages.is_empty()
   var pipeline = Pipeline.new(markers_from(options), is_timed)
@@ -244,7 +288,7 @@ fn run(options: Options) {
 
   // If reading stops early, as when a serial adapter is unplugged, what was read is still reported.
   if problem is none or not pipeline.is_empty() { print_rest(pipeline, edit saved) }
-  if take saved is some(file) { close_saved(file) }
+  close_saved(saved)
   if problem is some(message) { fail Failure.read_failed(message) }
 }
 

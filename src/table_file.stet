@@ -11,10 +11,32 @@ pub data SameAsOutput { name: Text }
 // The path no longer leads to what was added, as when a second run has emptied the file.
 pub data Changed { name: Text }
 
-pub type TableFile { path: Path, file: io.File, size: Size = 0 }
+pub type TableFile {
+  path: Path,
+  file: io.File,
+  size: Size = 0,
+  pub readonly added: ProofOnly<List<u8>> = proof_only([]),
+}
+  claim @size == @added.size
+
+spec fn is_also(file: io.Stat, other: io.Stat?) -> Bool {
+  other is some(known) and known.device == file.device and known.inode == file.inode
+}
 
 // Creates or empties the file, as a shell's `>` does.
 pub fn create(path: Path, capture: io.Stat?, output: io.Stat?) -> TableFile {
+  claim if succeeds { result.added.size == 0 and file_changes.create returned _ }
+
+  // What's emptied has just been looked at, and isn't the capture or standard output.
+  claim before file_changes.create(emptied, _) {
+    emptied == path
+      and last io.stat(seen) returned found
+      and seen == path
+      and if found is some(file) and file.kind is not :char_device {
+        not is_also(file, capture) and not is_also(file, output)
+      }
+  }
+
   // A terminal or /dev/null may be shared, since it doesn't keep what's written to it.
   if io.stat(path) is some(existing) and existing.kind is not :char_device {
     if capture is some(read) and read.is_same_file(existing) {
@@ -31,8 +53,12 @@ pub fn create(path: Path, capture: io.Stat?, output: io.Stat?) -> TableFile {
 
 // The text isn't buffered, so other programs see it at once.
 pub fn TableFile.add(edit self, text: Str) {
+  claim if succeeds { @added == old @added + text.bytes and io.File.add returned _ }
+  claim before io.File.add(_, data) { data == text.bytes and io.File.add never called }
+
   @file.add(text)
   @size = Size.of(@size + text.size) else panic("a table is under 64 PiB")
+  @added = proof_only(@added + text.bytes)
 }
 
 pub fn TableFile.close(take self) {

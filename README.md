@@ -56,6 +56,11 @@ That prints:
 - **Output.** If standard output is the same file as the capture, the run is refused, since the
   banners in its rows would count as boots. It can't see output that reaches the capture through
   another program, such as `tee -a`. And by the time it starts, `> night.log` has emptied the file.
+- **Saving.** `--save PATH` writes all that's printed to PATH too, each row just before it's
+  printed, and Ctrl-C finishes both tables. PATH is created or emptied as soon as the capture is
+  open, so a wrong option or a missing capture leaves it as it was. It's refused if it's the capture
+  or standard output, though it can't see a capture that's piped in, as from `cat`. If PATH is
+  removed, replaced or resized during the run, the exit code is 3.
 - **Serial ports.** It doesn't set one up, so run `stty raw -echo` on it first. Otherwise the port
   can take a 0x04 byte of line noise for the end of its input. When a character device reports an
   end, even by Ctrl-D at a terminal, the table is finished for the bytes so far, and the exit code
@@ -81,7 +86,7 @@ That prints:
   hang string without the panic string in it, as in `--hang 'soft lockup'`.
 - **Exit codes.** 0 means that the capture was read, however its boots ended. 2 means a wrong
   option, a capture that's also the output, or one that couldn't all be read. 3 means that the
-  table couldn't be written.
+  table couldn't be written, to standard output or to PATH.
 
 It reads a gigabyte of kernel log in about two seconds, and its memory doesn't grow with the
 capture. NOTES.md has the finer rules, such as what happens when markers overlap.
@@ -122,11 +127,20 @@ count.
   nothing else there. If reading stops early after some bytes, the table is still finished, unless
   a write fails. It's finished only once, and nothing more is written after that or a failed write.
 - A run's result is 0 only if reading ended without an error and the whole table was written.
-- No index or sum in this program's own code can go out of range, apart from the counts of attempts.
+- No index or sum in this program's own code can go out of range, apart from the counts of attempts
+  and the saved table's size.
+
+**Saving** (src/main.stet and src/table_file.stet)
+- Without `--save`, no file is created. With it, PATH is only emptied after the markers are accepted
+  and the capture is open, and before any of it is read.
+- PATH isn't emptied if it was found to be the capture or standard output, unless it's a character
+  device. Finding out which files those two are is only tested.
+- Printing a piece of the table with a saved file adds just that piece to the file, before it's
+  printed. That one file gets every piece of a run is only tested.
 
 The proofs begin at the parsed options and at the chunks that `print_rows` is given, and end at the
-calls that write to standard output. They don't show that a run ends, or that valid markers always
-fit the search tables.
+calls that write to standard output and to PATH. They don't show that a run ends, or that valid
+markers always fit the search tables.
 
 ## What's only tested
 - Parsing the command line, the error messages, and the exit code that the process ends with.
@@ -134,6 +148,9 @@ fit the search tables.
   a file that's followed.
 - That a device's end is an error after its first byte, on simulated devices and real terminals.
 - That the table is never written into the capture, on real files, links and redirections.
+- That PATH ends up with just what was printed: for generated captures from each kind of source,
+  after signals and a cut capture, and on real files, links and pipes. A failing or full disk, and a
+  PATH that's removed, replaced or taken over by a second run, are tested too.
 - What signals do, and that a failed read or a rewritten file is noticed. Reads are made to fail
   after each byte of standard input, partway through a file, and on a real terminal that goes away.
   Files are appended to, cut and started over at generated moments.
@@ -141,5 +158,6 @@ fit the search tables.
 The whole command is also compared with an independent model, on generated options and captures,
 and the built program is run on a gigabyte. Its speed and its total memory were measured by hand.
 
-Three things are checked as it runs: that a capture is under 64 PiB, that the counts of attempts
-don't overflow, and that each marker in a row or the summary is one that the table knows.
+Four things are checked as it runs: that a capture and a saved table are under 64 PiB, that the
+counts of attempts don't overflow, that each marker in a row or the summary is one that the table
+knows, and that at the end a regular file at PATH is still the one that was written, at its size.

@@ -93,12 +93,11 @@ capture. NOTES.md has the finer rules, such as what happens when markers overlap
 
 ## What's proved
 These hold for any markers, and any capture of up to 256 TiB. They rely on the claims of
-extra/multi_search and std. Here a marker that's only a part of a longer one in the capture doesn't
-count.
+extra/multi_search and std. A marker that's inside a longer one in the capture doesn't count.
 
 **The attempts** (src/rules.stet, src/timestamps.stet and `Splitter.finish`)
 - They begin at the first banner, are contiguous, never overlap, and end with the capture. Each
-  begins with a banner, and no other banner starts in the rest of it.
+  begins with a banner, and no other banner starts in it after that one ends.
 - An attempt is classed by its first panic or ready string. With neither, it's "still running" if
   it's the last, and otherwise "reset before ready".
 - Its elapsed time runs from the first timestamp that starts in its range to the highest one there,
@@ -113,9 +112,9 @@ count.
 **The table** (src/layout.stet, src/figures.stet and src/pipeline.stet)
 - Its text is a numbered row for each of those attempts, totals that count those rows, and a line
   for each pending marker. The stage in a row is the reached one that's latest in the list.
-- With times and any attempts, the summary follows. Its counts, its fastest and slowest times, its
-  exact mean and the slowest attempt's number are those of all the attempts. Each attempt that isn't
-  ready is counted under exactly one step, so PANICKED, RESET and RUNNING add up to the totals.
+- If times are shown and there are any attempts, the summary follows, and each figure in it is the
+  one described above. MEAN is rounded down to a microsecond. Each attempt that isn't ready is
+  counted under exactly one step, so PANICKED, RESET and RUNNING add up to the totals.
 - Not a byte of it depends on how the capture is split into reads.
 - Between reads, fewer bytes are held back than the longest marker has, or than 32 if that's more.
 
@@ -123,29 +122,32 @@ count.
 - The markers are just the bytes in the parsed options, each of the kind that its option names.
   They're refused as a conflict just when one text is given as two kinds. The stages keep the order
   in which they were first given, and times are shown just when there's `--times` or a stage.
-- Each piece of the table's text is written to standard output when it's made, and the run writes
-  nothing else there. If reading stops early after some bytes, the table is still finished, unless
-  a write fails. It's finished only once, and nothing more is written after that or a failed write.
-- A run's result is 0 only if reading ended without an error and the whole table was written.
+- The table is printed in pieces: the rows that each read completes, and then the table's end. Each
+  piece is printed when it's made, and the run prints nothing else on standard output.
+- If reading stops early after some bytes, the table's end is still printed, unless a write fails.
+  It's printed only once, and nothing comes after it.
+- If a write fails, to standard output or to PATH, neither gets any more of the table.
+- A run only succeeds if no read error was reported, no write failed and the table was finished.
 - No index or sum in this program's own code can go out of range, apart from the counts of attempts
   and the saved table's size.
 
 **Saving** (src/main.stet and src/table_file.stet)
 - Without `--save`, no file is created. With it, PATH is only emptied after the markers are accepted
   and the capture is open, and before any of it is read.
-- PATH isn't emptied if it was found to be the capture or standard output, unless it's a character
-  device. Finding out which files those two are is only tested.
-- Printing a piece of the table with a saved file adds just that piece to the file, before it's
-  printed. That one file gets every piece of a run is only tested.
+- PATH isn't emptied if it was found to be the capture or standard output, though a character device,
+  such as a serial port, may be both. Finding out which files those two are is only tested.
+- Saving a piece of the table adds just that piece to PATH, before it's printed.
 
-The proofs begin at the parsed options and at the chunks that `print_rows` is given, and end at the
-calls that write to standard output and to PATH. They don't show that a run ends, or that valid
-markers always fit the search tables.
+Printing and saving are proved one piece at a time. It's only tested that a run's pieces join up into
+the whole table, on standard output and in PATH.
+
+The proofs begin at the parsed options and the bytes that were read, and end at the calls that write.
+They don't show that a run ends, or that valid markers always fit the search tables.
 
 ## What's only tested
 - Parsing the command line, the error messages, and the exit code that the process ends with.
-- That the chunks are the capture's bytes, each once and in order, from a file, a pipe, a device or
-  a file that's followed.
+- That the capture's bytes are each read once and in order, from a file, a pipe, a device or a file
+  that's followed.
 - That a device's end is an error after its first byte, on simulated devices and real terminals.
 - That the table is never written into the capture, on real files, links and redirections.
 - That PATH ends up with just what was printed: for generated captures from each kind of source,

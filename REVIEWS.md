@@ -50,3 +50,58 @@ Each of these was seen, and is within the rules as they're written, but could hu
    the `=` with the long option only, and `-r'=> '` does need its `=` kept.
 7. **Some changes in place aren't noticed,** and the exit code is 0: a byte of PATH that's overwritten,
    and a followed capture that's rewritten before its last 4 KiB.
+
+## 2027-01-07, at af6ba31 (a second look at the same code)
+One bug was found, in the times. No boot in a file, a pipe or a raw port was miscounted or wrongly
+classed under the rules, and nothing panicked. The bug and the gaps above weren't gone over again.
+
+### What was tried
+- 1,500 nights built from a known answer, with control bytes, colour codes and near misses. They were
+  fed live to a followed file, a raw terminal and a named pipe, with pauses inside markers. Every
+  row's range, times and outcome was right, and each output matched PATH and the finished capture's.
+- Real console text that looks like a timestamp, and ports in line mode, with `min 0`, or unplugged
+  before their first byte. The ports were pseudo-terminals.
+- `nohup`, a run with its own session, stopping and continuing, and signals during endless input.
+- Mistyped options, every Unicode character in a marker, odd file names, `..` after a link, files in
+  /proc and /sys, files with no name, and limits on a file's size and on open files.
+- A sparse 40 GiB capture with a banner across the 4 GiB mark took 22 s. Following 60,000 boots for a
+  minute stayed at 2.4 MB.
+
+### Bug: a time of day in seconds since 1970 is taken for a kernel timestamp
+NetworkManager puts one in its messages, which reach the console if the journal is forwarded there.
+
+    printf '%s\n' U-Boot '[    0.000000] Linux' \
+      '[    5.100000] NetworkManager[412]: <info>  [1799312405.1234] starting' \
+      '[    9.000000] login:' U-Boot '[    0.000000] Linux' '[   30.000000] login:' |
+      bootsplit -b U-Boot -r login: --times
+
+- **The right answer** is 9.000000s for the first boot's ELAPSED and TOOK, with a MEAN of 19.500000s,
+  and the second boot as the slowest. README.md says that ELAPSED "ignores a logger's times of day",
+  and NOTES.md has the owner's rule that it doesn't come from them.
+- **The program** gives the first boot 1799312405.123400s, which is 57 years, and calls it the
+  slowest. MEAN is 899656217.561700s, and the exit code is 0.
+- A logger that begins each line that way, as in `[1799312420.000000] [    0.000000] Linux`, gives a
+  wrong time that's believable. A boot with 9 s of kernel timestamps showed the logger's 28.000000s.
+- NOTES.md's format for a timestamp, with up to 12 digits anywhere in a line, does admit this text. So
+  two of its rules disagree here.
+
+### For the owner to decide
+Each of these was seen, and is within the rules as they're written, but could hurt a user.
+1. **A port left in line mode loses text, and the tool doesn't say so.** Only 0x04 brings the advice
+   to run `stty raw -echo`. With the noise byte 0x03 or 0x15 just after `Kernel panic`, the port drops
+   that line, and the boot is "reset before ready". With no noise at all, a last `login: ` has no line
+   break and never arrives, so Ctrl-C reports a ready board as "still running". Should a port that
+   isn't raw be refused, or warned of?
+2. **A paused screen stops the reading and the saving.** With `--save table.txt PORT`, press Ctrl-S in
+   the terminal that shows the table. Of 200 boots that were then sent, table.txt got one row, and the
+   port took only the first 24 KB. The sender dropped the rest, as a line with no flow control would.
+   After Ctrl-Q, the table had 25 boots, and no word of a loss. Should reading go on meanwhile?
+3. **One damaged digit sets a boot's time,** since the highest timestamp is used. With `[  902.000000]`
+   in place of `[    2.000000]`, a boot whose `login:` came at 9 s has 902.000000s for ELAPSED and TOOK.
+4. **An exception that's cut off counts as the marker inside it.** With `-p BUG: --hang 'BUG: soft
+   lockup'`, a capture that ends in `BUG: soft lo` is "panicked". With `-b U-Boot -r 'U-Boot> '`, one
+   that ends in `U-Boot>` gains a boot, and the one before it is "reset before ready". Each has a
+   pending line, but the totals count it. Should the shorter marker be pending too?
+5. **A named pipe that's both the capture and standard output feeds on its own table.** With
+   `bootsplit -b U-Boot -r login: PIPE 1<> PIPE`, 2 boots became 89,212 in a second. `--save PIPE` is
+   refused for the same harm. `PORT > PORT` likewise types the table into the board.

@@ -55,6 +55,10 @@ fn refusal(message: Str) -> CommandResult {
   CommandResult { exit_code: 2, stderr: "bootsplit: {message}\n" }
 }
 
+fn not_a_table(path: Str) -> CommandResult {
+  refusal("--save \"{path}\": it isn't a table, so it was left as it is")
+}
+
 fn result_of(process: scenarios.HostProcess) -> CommandResult {
   exit_code = process.wait_for_exit(1m) else panic("the tool should have ended")
   CommandResult { exit_code, stdout: process.stdout(), stderr: process.stderr() }
@@ -950,6 +954,39 @@ test "the table isn't saved over the capture" with scenarios {
     expect run_command("{marker_options} --save {path} {each("", "--follow")} night.log")
       == refusal("--save \"{path}\": it's the same file as the capture")
     expect read_file("night.log") == night
+  })
+}
+
+test "a capture that's named as PATH by mistake isn't emptied" with scenarios {
+  with_tool(() => {
+    options = "-b U-Boot -p 'Kernel panic' -r login:"
+    capture = "U-Boot\nlogin:\nU-Boot\nKernel panic\n"
+    expected = """
+      ATTEMPT       START         END       ELAPSED  OUTCOME             SEEN
+            1           0          14             -  ready               banner "U-Boot", ready "login:" at 7
+            2          14          34             -  panicked            banner "U-Boot", panic "Kernel panic" at 21
+
+      2 attempts in 34 bytes: 1 ready, 1 panicked, 0 reset before ready, 0 still running
+
+      """
+    write_file("night.log", capture)
+    expect run_command("{options} --save night.log") == not_a_table("night.log")
+    expect run_command("{options} night.log") == CommandResult { stdout: expected }
+
+    // This one is piped in too, as by `cat`.
+    soak = "ATTEMPT 1 of 500\n{capture}"
+    write_file("soak.log", soak)
+    expect run_command("{options} --save soak.log", input: soak) == not_a_table("soak.log")
+    expect read_file("soak.log") == soak
+
+    // Either kind of table is replaced.
+    no_boots = "0 attempts in 9 bytes: no banner was found\n"
+    write_file("table.txt", expected)
+    for (input, output) in [("no boots\n", no_boots[..]), (capture, expected)] {
+      expect run_command("{options} --save table.txt", input: input)
+        == CommandResult { stdout: output }
+      expect read_file("table.txt") == output
+    }
   })
 }
 

@@ -23,6 +23,13 @@ spec fn is_also(file: io.Stat, other: io.Stat?) -> Bool {
   other is some(known) and known.device == file.device and known.inode == file.inode
 }
 
+// Only these may be lost to a new table: nothing, or what begins as a table does.
+spec fn is_expendable(contents: [u8]) -> Bool {
+  contents.size == 0
+    or appears_at(contents, "ATTEMPT       START", 0)
+    or appears_at(contents, "0 attempts in ", 0)
+}
+
 // Creates or empties the file, as a shell's `>` does.
 pub fn create(path: Path, capture: io.Stat?, output: io.Stat?) -> TableFile {
   claim if succeeds { result.added.size == 0 and file_changes.create returned _ }
@@ -35,6 +42,17 @@ pub fn create(path: Path, capture: io.Stat?, output: io.Stat?) -> TableFile {
       and if found is some(file) and file.kind is not :char_device {
         not is_also(file, capture) and not is_also(file, output)
       }
+  }
+
+  // A regular file is only emptied if its bytes, whatever they are, were read and are expendable.
+  claim never uses files except [files.read, file_changes.create]
+  claim file_changes.create.calls.size <= 1
+  claim before file_changes.create(_, _) {
+    last io.stat(_) returned found and every contents: List<u8> {
+      if found is some(file) and file.kind is :file and io.holds(path.display(), contents) {
+        is_expendable(contents)
+      }
+    }
   }
 
   // A terminal or /dev/null may be shared, since it doesn't keep what's written to it.

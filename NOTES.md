@@ -23,6 +23,7 @@ None.
     or ready string, changes its furthest stage or its times, other than ELAPSED.
 13. After a run with `--save` that exits with 0, PATH holds exactly the bytes that were printed.
 14. Without `--save`, no file is written.
+15. `--save` never empties a file that has bytes in it and doesn't begin as a table does.
 
 ## Other rules
 - A marker that lies wholly inside a longer one in the capture doesn't count, whatever their kinds.
@@ -90,6 +91,9 @@ None.
 - A PATH that's the capture or standard output, under any name or link, is refused with exit code 2
   and left as it was. That goes for a pipe too, but a terminal or another character device may be
   both. It isn't compared with standard error, so `2> PATH` does put messages there.
+- After those refusals, a regular file at PATH is refused with exit code 2 and `isn't a table`, unless
+  it's empty or begins with all of `ATTEMPT       START` or `0 attempts in `. It's read to tell, even
+  if it reports no size, just before it's emptied. If it can't be read, it's left, with exit code 3.
 - Text that can't be written to PATH isn't printed. Text that can't be printed is already in PATH.
 - If PATH is removed, replaced or changed in size during the run, the table is still printed to its
   end, and then the exit code is 3. A change in place that keeps its size isn't noticed.

@@ -59,8 +59,10 @@ That prints:
 - **Saving.** `--save PATH` writes all that's printed to PATH too, each row just before it's
   printed, and Ctrl-C finishes both tables. PATH is created or emptied as soon as the capture is
   open, so a wrong option or a missing capture leaves it as it was. It's refused if it's the capture
-  or standard output, though it can't see a capture that's piped in, as from `cat`. If PATH is
-  removed, replaced or resized during the run, the exit code is 3.
+  or standard output. So is a regular file that isn't empty and doesn't begin as a table does, with
+  `ATTEMPT       START` or `0 attempts in `. Only the beginning is looked at, so notes that you've
+  added below a table are lost with it. If PATH is removed, replaced or resized during the run, the
+  exit code is 3.
 - **Serial ports.** It doesn't set one up, so run `stty raw -echo` on it first. Otherwise the port
   can take a 0x04 byte of line noise for the end of its input. When a character device reports an
   end, even by Ctrl-D at a terminal, the table is finished for the bytes so far, and the exit code

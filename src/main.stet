@@ -30,7 +30,7 @@ data Options {
   stages: List<Argument>,
   times: Bool,      // say how long each boot took
   follow: Bool,     // keep reading FILE as it grows, until Ctrl-C
-  save: cli.File?,  // write the table to PATH too, which is emptied first
+  save: cli.File?,  // write the table to PATH too, in place of any table that's there
 }
   where banners.size > 0, "at least one --banner is required",
     not follow or (file is some(named) and named.file() is not none), "--follow needs a FILE"
@@ -196,6 +196,8 @@ fn create_saved(options: Options, input: Capture) -> TableFile? {
         Failure.bad_save("--save \"{file.name}\": it's the same file as the capture")
       table_file.SameAsOutput(file) =>
         Failure.bad_save("--save \"{file.name}\": it's the same file as standard output")
+      table_file.NotATable(file) =>
+        Failure.bad_save("--save \"{file.name}\": it isn't a table, so it was left as it is")
     }
   }
 }

@@ -45,7 +45,7 @@ const night_table = """
 
   """
 
-const old_table = "OLD TABLE\n{"a row from last night\n".repeat(20)}"
+const old_table = "ATTEMPT       START\n{"a row from last night\n".repeat(20)}"
 
 fn with_tool(scene: fn()) {
   scenarios.run(main, autostart: false, files: [("night.log", night), ("logs/a", "")], scene)
@@ -788,6 +788,9 @@ test "any options and any capture print the model's table" (source: Source, size
     expected = model.output(markers, capture, has_times_option: times != "")
     expect run_on(source, options, capture) == CommandResult { stdout: expected }
     expect read_file("table.txt") == if save == "" { old_table } else { expected }
+
+    // Whatever was saved is known for a table by the next run.
+    expect run_command("-b U-Boot {save}").exit_code == 0
   })
 }
 
@@ -987,6 +990,50 @@ test "a capture that's named as PATH by mistake isn't emptied" with scenarios {
         == CommandResult { stdout: output }
       expect read_file("table.txt") == output
     }
+  })
+}
+
+test "a file that only mentions a table is left as it is" with scenarios {
+  with_tool(() => {
+    write_file("table.txt", "OLD TABLE\n{"a row from last night\n".repeat(20)}")
+    expect run_command("-b U-Boot --save table.txt", input: "no boots\n")
+      == not_a_table("table.txt")
+    expect run_command("-b '0 attempts' -p 'last night' -r 'no banner' table.txt")
+      == CommandResult { stdout: "0 attempts in 450 bytes: no banner was found\n" }
+  })
+}
+
+test "PATH has to be empty or have all of a table's beginning" with scenarios {
+  with_tool(() => {
+    beginning = each("ATTEMPT       START", "0 attempts in ")
+    size = each(0..=beginning.size)
+    had = "{beginning[..size]}{each("", "\n{night_table}")}"
+    write_file("table.txt", had)
+    result = run_command("{marker_options} --save table.txt night.log")
+    if had.is_empty() or size == beginning.size {
+      expect result == CommandResult { stdout: night_table }
+      expect read_file("table.txt") == night_table
+    } else {
+      expect result == not_a_table("table.txt")
+      expect read_file("table.txt") == had
+    }
+  })
+}
+
+test "whichever call to the disk fails, a PATH that isn't a table is left as it is" with scenarios {
+  with_tool(() => {
+    write_file("other.log", night)
+    var exit_codes = Set<Int>()
+    for calls in 0..15 {
+      fail_disk_after(calls)
+      result = run_command("{marker_options} --save other.log night.log")
+      scenarios.main_host().edit_disk(disk => { disk.failing_calls = [] })
+      _ = exit_codes.add(result.exit_code)
+      expect (result.exit_code == 3) == result.stderr.contains(`can't be saved: "other.log"`)
+      expect result.stdout == "" and read_file("other.log") == night
+    }
+
+    expect exit_codes == Set.of([2, 3])
   })
 }
 

@@ -8,8 +8,15 @@ pub data SameAsCapture { name: Text }
 // Each row would be written to the file twice.
 pub data SameAsOutput { name: Text }
 
+// The file has something else in it, such as a capture that was named as PATH by mistake.
+pub data NotATable { name: Text }
+
 // The path no longer leads to what was added, as when a second run has emptied the file.
 pub data Changed { name: Text }
+
+// A table begins with its heading, or with its totals if it has no rows.
+const heading_start = "ATTEMPT       START"
+const totals_start = "0 attempts in "
 
 pub type TableFile {
   path: Path,
@@ -64,9 +71,26 @@ pub fn create(path: Path, capture: io.Stat?, output: io.Stat?) -> TableFile {
     if output is some(written) and written.is_same_file(existing) {
       fail SameAsOutput { name: path.display() }
     }
+
+    if existing.kind is :file and not is_empty_or_table(path) {
+      fail NotATable { name: path.display() }
+    }
   }
 
   TableFile { path, file: file_changes.create(path, durable: false) }
+}
+
+// This doesn't go by the size, since a file in /proc reports none even if it has bytes.
+fn is_empty_or_table(path: Path) -> Bool {
+  claim never uses files except [files.read]
+  claim every contents: List<u8> {
+    if succeeds and io.holds(path.display(), contents) { result == is_expendable(contents) }
+  }
+
+  var buffer = List.filled(heading_start.size, u8(0))
+  size = io.open(path).read_at(0, edit buffer)
+  start = buffer[..size]
+  start.is_empty() or start.starts_with(heading_start) or start.starts_with(totals_start)
 }
 
 // The text isn't buffered, so other programs see it at once.

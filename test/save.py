@@ -9,7 +9,7 @@ from pathlib import Path
 
 COMMAND = [os.environ["PROGRAM"], "-b", "U-Boot", "-r", "login:", "--times"]
 CAPTURE = b"U-Boot\nlogin:\nU-Boot\nlogin:\n" + b" " * 32
-OLD = b"a row from last night\n" * 100
+OLD = b"ATTEMPT       START\n" + b"a row from last night\n" * 100
 
 
 def run(*arguments, stdin=subprocess.DEVNULL, stdout=subprocess.PIPE):
@@ -75,6 +75,18 @@ for name in night_names:
 assert night.read_bytes() == CAPTURE
 assert is_refused(run("--save", "pipe", "pipe"), b"same file as the capture")
 
+# Nor is it emptied when the run isn't reading it, or has it through a pipe.
+for name in night_names:
+    assert is_refused(run("--save", name), b"isn't a table"), name
+    with subprocess.Popen(["cat", night], stdout=subprocess.PIPE) as cat:
+        assert is_refused(run("--save", name, stdin=cat.stdout), b"isn't a table"), name
+
+assert night.read_bytes() == CAPTURE
+
+# A file in /proc has bytes in it, though its size is 0.
+if os.path.exists("/proc/self/comm"):
+    assert is_refused(run("--save", "/proc/self/comm", night), b"isn't a table")
+
 # Nor may PATH be standard output, which would get each row twice.
 for name, mode in itertools.product([*table_names, "/dev/stdout"], ["ab", "wb", "r+b"]):
     table.write_bytes(OLD)
@@ -119,6 +131,7 @@ def replace_with_a_file_as_long():
 
 # A run doesn't succeed if PATH lost its table on the way, but it still prints all of it.
 for change in [table.unlink, replace_with_a_file_as_long, lambda: table.write_bytes(b"")]:
+    table.write_bytes(OLD)
     tool = subprocess.Popen(
         [*COMMAND, "--save", table],
         stdin=subprocess.PIPE,

@@ -190,6 +190,69 @@ test "elapsed time comes from the kernel's timestamps, and not from a logger's" 
   })
 }
 
+test "a time of day in seconds since 1970 isn't a timestamp" with scenarios {
+  with_tool(() => {
+    capture = """
+      U-Boot
+      [    0.000000] Linux
+      [    5.100000] NetworkManager[412]: <info>  [1799312405.1234] starting
+      [    9.000000] login:
+      U-Boot
+      [    0.000000] Linux
+      [   30.000000] login:
+
+      """
+    expected = """
+      ATTEMPT       START         END       ELAPSED          TOOK  OUTCOME             SEEN
+            1           0         121     9.000000s     9.000000s  ready               banner "U-Boot", ready "login:" at 114
+            2         121         171    30.000000s    30.000000s  ready               banner "U-Boot", ready "login:" at 164
+
+      2 attempts in 171 bytes: 2 ready, 0 panicked, 0 reset before ready, 0 still running
+
+       REACHED  PANICKED     RESET   RUNNING       FASTEST          MEAN       SLOWEST        IN  STEP
+             2         0         0         0             -             -             -         -  banner
+             2         0         0         0     9.000000s    19.500000s    30.000000s         2  ready
+
+      """
+    expect run_command("-b U-Boot -r login: --times", input: capture)
+      == CommandResult { stdout: expected }
+  })
+}
+
+test "a timestamp has at most 8 digits before its point, counting zeros" with scenarios {
+  with_tool(() => {
+    capture = """
+      U-Boot
+      [0.000]
+      [99999999.999999]
+      login:
+      U-Boot
+      [946684805.1234] <info>
+      [000000001.000]
+      login:
+      U-Boot
+      [1799312420.000000] [    0.000000] Linux
+      [1799312448.000000] [    9.000000] login:
+
+      """
+    expected = """
+      ATTEMPT       START         END       ELAPSED          TOOK  OUTCOME             SEEN
+            1           0          40  99999999.999999s  99999999.999999s  ready               banner "U-Boot", ready "login:" at 33
+            2          40          94             -             -  ready               banner "U-Boot", ready "login:" at 87
+            3          94         184     9.000000s     9.000000s  ready               banner "U-Boot", ready "login:" at 177
+
+      3 attempts in 184 bytes: 3 ready, 0 panicked, 0 reset before ready, 0 still running
+
+       REACHED  PANICKED     RESET   RUNNING       FASTEST          MEAN       SLOWEST        IN  STEP
+             3         0         0         0             -             -             -         -  banner
+             3         0         0         0     9.000000s  50000004.499999s  99999999.999999s         1  ready
+
+      """
+    expect run_command("-b U-Boot -r login: -t", input: capture)
+      == CommandResult { stdout: expected }
+  })
+}
+
 test "0x04 is an ordinary byte in a file or a pipe" with scenarios {
   with_tool(() => {
     options = "-b U-Boot -p 'Kernel panic' -r login:"

@@ -60,6 +60,13 @@ pub proof fn only_timestamps_are_read(text: [u8], at: Size) {
   prove Layout { open: at, digits, point, close }.is_timestamp(text)
 }
 
+// A clock that counts from 1970 passed 100,000,000 seconds in 1973. So no later time of day,
+// however it's written, is taken for the time since a boot.
+pub proof fn no_time_of_day_is_read(text: [u8], at: Size) {
+  require at < text.size <= Size.max_items()
+  claim if time_at(text, at) is some(time) { time < 100_000_000 * 1_000_000 }
+}
+
 // Returns the time in the timestamp whose "[" is at `at`, if there's a whole one there.
 pub fn time_at(text: [u8], at: Size) -> Micros? {
   require at < text.size

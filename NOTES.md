@@ -49,8 +49,8 @@ None.
 - A marker needn't be UTF-8. If it isn't, the table shows each of its non-ASCII bytes as in `\xa9`.
 - ELAPSED comes from the kernel's kind of timestamp, as in `[   12.345678]`, and not from the times
   of day that a logger adds.
-- A timestamp may be anywhere in a line. It's `[`, any spaces, 1 to 12 digits, a point, 3 to 9
-  decimals and `]`, in at most 32 bytes. Decimals past the sixth are dropped.
+- A timestamp may be anywhere in a line. It's `[`, any spaces, 1 to 8 digits counting leading
+  zeros, a point, 3 to 9 decimals and `]`, in at most 32 bytes. Decimals past the sixth are dropped.
 - An attempt with no timestamp has `-` for its elapsed time, and one with a single timestamp has 0.
 - A stage is a marker like any other, so it hides a banner, a panic or a ready string that's inside
   it. Apart from that, it decides no outcome.

@@ -71,6 +71,9 @@ That prints:
 - **The table.** START and END are byte offsets from 0, and END isn't included. ELAPSED runs from
   the attempt's first kernel timestamp to its highest, and ignores a logger's times of day. SEEN has
   the banner, and the first panic, hang and ready string. A hang string decides no outcome.
+- **Timestamps.** One has 1 to 8 digits before its point, so seconds since 1970, as in
+  `[1799312405.1234]`, are ordinary text. A shorter time of day, as from a clock that starts in 1970,
+  can't be told from a timestamp.
 - **Stages.** An attempt's deciding string is its first panic or ready string. It reaches each
   `--stage` (`-s`) that it prints before that, and SEEN shows the one that's latest in your list. A
   stage decides no outcome, but it's a marker, so `-s 'U-Boot 2024'` hides the banner `U-Boot` in

@@ -484,35 +484,73 @@ test "the mean of the longest times is exact, and wide times push the columns al
     with scenarios {
   with_tool(() => {
     options = "-b U-Boot -p 'Kernel panic' -r login: -t"
+    capture = "U-Boot\n[0.000]\n[99999999.999999]\nlogin:\n".repeat(20)
+    expected = """
+      ATTEMPT       START         END       ELAPSED          TOOK  OUTCOME             SEEN
+            1           0          40  99999999.999999s  99999999.999999s  ready               banner "U-Boot", ready "login:" at 33
+            2          40          80  99999999.999999s  99999999.999999s  ready               banner "U-Boot", ready "login:" at 73
+            3          80         120  99999999.999999s  99999999.999999s  ready               banner "U-Boot", ready "login:" at 113
+            4         120         160  99999999.999999s  99999999.999999s  ready               banner "U-Boot", ready "login:" at 153
+            5         160         200  99999999.999999s  99999999.999999s  ready               banner "U-Boot", ready "login:" at 193
+            6         200         240  99999999.999999s  99999999.999999s  ready               banner "U-Boot", ready "login:" at 233
+            7         240         280  99999999.999999s  99999999.999999s  ready               banner "U-Boot", ready "login:" at 273
+            8         280         320  99999999.999999s  99999999.999999s  ready               banner "U-Boot", ready "login:" at 313
+            9         320         360  99999999.999999s  99999999.999999s  ready               banner "U-Boot", ready "login:" at 353
+           10         360         400  99999999.999999s  99999999.999999s  ready               banner "U-Boot", ready "login:" at 393
+           11         400         440  99999999.999999s  99999999.999999s  ready               banner "U-Boot", ready "login:" at 433
+           12         440         480  99999999.999999s  99999999.999999s  ready               banner "U-Boot", ready "login:" at 473
+           13         480         520  99999999.999999s  99999999.999999s  ready               banner "U-Boot", ready "login:" at 513
+           14         520         560  99999999.999999s  99999999.999999s  ready               banner "U-Boot", ready "login:" at 553
+           15         560         600  99999999.999999s  99999999.999999s  ready               banner "U-Boot", ready "login:" at 593
+           16         600         640  99999999.999999s  99999999.999999s  ready               banner "U-Boot", ready "login:" at 633
+           17         640         680  99999999.999999s  99999999.999999s  ready               banner "U-Boot", ready "login:" at 673
+           18         680         720  99999999.999999s  99999999.999999s  ready               banner "U-Boot", ready "login:" at 713
+           19         720         760  99999999.999999s  99999999.999999s  ready               banner "U-Boot", ready "login:" at 753
+           20         760         800  99999999.999999s  99999999.999999s  ready               banner "U-Boot", ready "login:" at 793
+
+      20 attempts in 800 bytes: 20 ready, 0 panicked, 0 reset before ready, 0 still running
+
+       REACHED  PANICKED     RESET   RUNNING       FASTEST          MEAN       SLOWEST        IN  STEP
+            20         0         0         0             -             -             -         -  banner
+            20         0         0         0  99999999.999999s  99999999.999999s  99999999.999999s         1  ready
+
+      """
+    expect run_command(options, input: capture) == CommandResult { stdout: expected }
+  })
+}
+
+test "times with 12 digits before the point are ordinary text" with scenarios {
+  with_tool(() => {
+    options = "-b U-Boot -p 'Kernel panic' -r login: -t"
     capture = "U-Boot\n[0.000]\n[999999999999.999999]\nlogin:\n".repeat(20)
     expected = """
       ATTEMPT       START         END       ELAPSED          TOOK  OUTCOME             SEEN
-            1           0          44  999999999999.999999s  999999999999.999999s  ready               banner "U-Boot", ready "login:" at 37
-            2          44          88  999999999999.999999s  999999999999.999999s  ready               banner "U-Boot", ready "login:" at 81
-            3          88         132  999999999999.999999s  999999999999.999999s  ready               banner "U-Boot", ready "login:" at 125
-            4         132         176  999999999999.999999s  999999999999.999999s  ready               banner "U-Boot", ready "login:" at 169
-            5         176         220  999999999999.999999s  999999999999.999999s  ready               banner "U-Boot", ready "login:" at 213
-            6         220         264  999999999999.999999s  999999999999.999999s  ready               banner "U-Boot", ready "login:" at 257
-            7         264         308  999999999999.999999s  999999999999.999999s  ready               banner "U-Boot", ready "login:" at 301
-            8         308         352  999999999999.999999s  999999999999.999999s  ready               banner "U-Boot", ready "login:" at 345
-            9         352         396  999999999999.999999s  999999999999.999999s  ready               banner "U-Boot", ready "login:" at 389
-           10         396         440  999999999999.999999s  999999999999.999999s  ready               banner "U-Boot", ready "login:" at 433
-           11         440         484  999999999999.999999s  999999999999.999999s  ready               banner "U-Boot", ready "login:" at 477
-           12         484         528  999999999999.999999s  999999999999.999999s  ready               banner "U-Boot", ready "login:" at 521
-           13         528         572  999999999999.999999s  999999999999.999999s  ready               banner "U-Boot", ready "login:" at 565
-           14         572         616  999999999999.999999s  999999999999.999999s  ready               banner "U-Boot", ready "login:" at 609
-           15         616         660  999999999999.999999s  999999999999.999999s  ready               banner "U-Boot", ready "login:" at 653
-           16         660         704  999999999999.999999s  999999999999.999999s  ready               banner "U-Boot", ready "login:" at 697
-           17         704         748  999999999999.999999s  999999999999.999999s  ready               banner "U-Boot", ready "login:" at 741
-           18         748         792  999999999999.999999s  999999999999.999999s  ready               banner "U-Boot", ready "login:" at 785
-           19         792         836  999999999999.999999s  999999999999.999999s  ready               banner "U-Boot", ready "login:" at 829
-           20         836         880  999999999999.999999s  999999999999.999999s  ready               banner "U-Boot", ready "login:" at 873
+            1           0          44     0.000000s     0.000000s  ready               banner "U-Boot", ready "login:" at 37
+            2          44          88     0.000000s     0.000000s  ready               banner "U-Boot", ready "login:" at 81
+            3          88         132     0.000000s     0.000000s  ready               banner "U-Boot", ready "login:" at 125
+            4         132         176     0.000000s     0.000000s  ready               banner "U-Boot", ready "login:" at 169
+            5         176         220     0.000000s     0.000000s  ready               banner "U-Boot", ready "login:" at 213
+            6         220         264     0.000000s     0.000000s  ready               banner "U-Boot", ready "login:" at 257
+            7         264         308     0.000000s     0.000000s  ready               banner "U-Boot", ready "login:" at 301
+            8         308         352     0.000000s     0.000000s  ready               banner "U-Boot", ready "login:" at 345
+            9         352         396     0.000000s     0.000000s  ready               banner "U-Boot", ready "login:" at 389
+           10         396         440     0.000000s     0.000000s  ready               banner "U-Boot", ready "login:" at 433
+           11         440         484     0.000000s     0.000000s  ready               banner "U-Boot", ready "login:" at 477
+           12         484         528     0.000000s     0.000000s  ready               banner "U-Boot", ready "login:" at 521
+           13         528         572     0.000000s     0.000000s  ready               banner "U-Boot", ready "login:" at 565
+           14         572         616     0.000000s     0.000000s  ready               banner "U-Boot", ready "login:" at 609
+           15         616         660     0.000000s     0.000000s  ready               banner "U-Boot", ready "login:" at 653
+           16         660         704     0.000000s     0.000000s  ready               banner "U-Boot", ready "login:" at 697
+           17         704         748     0.000000s     0.000000s  ready               banner "U-Boot", ready "login:" at 741
+           18         748         792     0.000000s     0.000000s  ready               banner "U-Boot", ready "login:" at 785
+           19         792         836     0.000000s     0.000000s  ready               banner "U-Boot", ready "login:" at 829
+           20         836         880     0.000000s     0.000000s  ready               banner "U-Boot", ready "login:" at 873
 
       20 attempts in 880 bytes: 20 ready, 0 panicked, 0 reset before ready, 0 still running
 
        REACHED  PANICKED     RESET   RUNNING       FASTEST          MEAN       SLOWEST        IN  STEP
             20         0         0         0             -             -             -         -  banner
-            20         0         0         0  999999999999.999999s  999999999999.999999s  999999999999.999999s         1  ready
+            20         0         0         0     0.000000s     0.000000s     0.000000s         1  ready
 
       """
     expect run_command(options, input: capture) == CommandResult { stdout: expected }

@@ -44,7 +44,7 @@ pub fn leading_time(text: [u8]) -> Int? {
     }
   }
 
-  if not 1 <= whole.size <= 12 or not 3 <= decimals.size <= 9 { return none }
+  if not 1 <= whole.size <= 8 or not 3 <= decimals.size <= 9 { return none }
   "{whole}{decimals.pad_end(6, '0').first_bytes(6)}".to_int()
 }
 

@@ -25,8 +25,8 @@ fn any_digits(size: Int) -> Text { List.filled_by(size, _ => "{Sim.below(10)}").
 
 // Returns a timestamp, or text that just misses being one. Each part is near one of its limits.
 pub fn any_stamp() -> Text {
-  padding = " ".repeat(sim.one_of([0, 0, 1, 8, 9]))
-  whole = any_digits(sim.one_of([0, 1, 1, 2, 12, 13]))
+  padding = " ".repeat(sim.one_of([0, 0, 1, 8, 9, 12, 13]))
+  whole = any_digits(sim.one_of([0, 1, 1, 2, 8, 8, 9, 12, 13]))
   decimals = any_digits(sim.one_of([2, 3, 4, 5, 6, 7, 8, 9, 10]))
   "[{padding}{whole}.{decimals}{sim.one_of(["]", "]", "]", " ]", ".0]", ""])}"
 }

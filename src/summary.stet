@@ -25,7 +25,7 @@ pub fn steps_of(markers: [Marker]) -> List<Step> {
 // The times that some attempts took to reach a step.
 pub type Spread {
   count: Size,
-  total: i128,  // Ten of the longest times would overflow an Int.
+  total: i128,  // A hundred thousand of the longest times would overflow an Int.
   pub readonly fastest: Micros,
   pub readonly slowest: Micros,
   pub readonly slowest_attempt: Size,

@@ -15,7 +15,7 @@ pub data Layout { open: Size, digits: Size, point: Size, close: Size }
 // The format in NOTES.md. Its limits are written out again here, so that it can judge the code's.
 pub spec fn Layout.is_timestamp(self, text: [u8]) -> Bool {
   @open < @digits
-    and 1 <= @point - @digits <= 12
+    and 1 <= @point - @digits <= 8
     and 3 <= @close - @point - 1 <= 9
     and @close - @open + 1 <= 32
     and @close < text.size
@@ -85,11 +85,12 @@ fn inner_end(text: [u8], open: Size) -> Size {
 }
 
 // Reads seconds that are padded with spaces. Asking for three decimals or more keeps out version
-// numbers such as "[2024.01]". Any past the sixth are dropped.
+// numbers such as "[2024.01]". Any past the sixth are dropped. Allowing only eight digits before
+// the point keeps out times of day such as "[1799312405.1234]".
 fn parse_seconds(text: [u8]) -> Micros? {
   (whole, some(decimals)) = text.trim_start().cut('.') else return none
-  if whole.size > 12 or not 3 <= decimals.size <= 9 { return none }
-  seconds = try whole.parse_digits_max(10, 999_999_999_999)
+  if whole.size > 8 or not 3 <= decimals.size <= 9 { return none }
+  seconds = try whole.parse_digits_max(10, 99_999_999)
   fraction = try decimals.parse_digits_max(10, 999_999_999)
   seconds * 1_000_000 + fraction * nanos_per_unit[decimals.size - 3] / 1000
 }

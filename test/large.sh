@@ -41,9 +41,9 @@ END
 diff expected out
 
 # The mean of a million of the longest times is exact.
-yes 'U-Boot [0.000] [999999999999.999999] login:' | head -n 1000000 |
+yes 'U-Boot [0.000] [99999999.999999] login:' | head -n 1000000 |
   "$PROGRAM" -b U-Boot -r login: --times | tail -n 1 > out
-expect_totals ' 1000000         0         0         0  999999999999.999999s  999999999999.999999s  '
+expect_totals ' 1000000         0         0         0  99999999.999999s  99999999.999999s  '
 
 # A thousand boots that each print a thousand stages, last to first.
 yes "U-Boot $(seq -s '' -f '<%g>' 1000 -1 1)" | head -n 1000 |

@@ -15,7 +15,7 @@ proof fn digits_are_bounded(digits: [u8]) {
 
 proof fn seconds_are_read(inside: [u8], whole: [u8], decimals: [u8]) {
   require inside.size <= 32, inside.trim_start().cut('.') == (whole, some(decimals))
-  require are_digits(whole), are_digits(decimals), 1 <= whole.size <= 12, 3 <= decimals.size <= 9
+  require are_digits(whole), are_digits(decimals), 1 <= whole.size <= 8, 3 <= decimals.size <= 9
   claim parse_seconds(inside) is some(time)
       and time
         == value_of_digits(whole, 10) * 1_000_000
@@ -24,5 +24,5 @@ proof fn seconds_are_read(inside: [u8], whole: [u8], decimals: [u8]) {
   }
 
   digits_are_bounded(decimals)
-  prove 10.power(whole.size) <= 1_000_000_000_000
+  prove 10.power(whole.size) <= 100_000_000
 }

@@ -778,6 +778,27 @@ test "a followed file that's started over isn't read on from the old offset" wit
   })
 }
 
+test "a followed file that's replaced ends the run, with the old file's table" with scenarios {
+  with_tool(() => {
+    process = start_command("{marker_options} --save table.txt -f night.log")
+    _ = tasks.sleep(2s)
+    write_file("night.log", "{night}n:")
+    io.remove("night.log")
+    write_file("night.log", "U-Boot\n".repeat(9))
+
+    // A signal comes before the next poll, so only the last look can notice.
+    is_stopped = each(false, true)
+    if is_stopped { process.signal(:int) }
+    expect result_of(process) == CommandResult {
+      exit_code: if is_stopped { 130 } else { 2 },
+      stdout: model.output(night_markers, "{night}n:"),
+      stderr: "bootsplit: \"night.log\": it was replaced while it was being followed\n",
+    }
+
+    expect read_file("table.txt") == process.stdout()
+  })
+}
+
 test "a file is followed through long silences, and bursts that take several reads" with scenarios {
   with_tool(() => {
     var capture = ""

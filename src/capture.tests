@@ -74,3 +74,82 @@ test "however a file changes as it's read, two captures are never mixed" (drawn:
   // A file that only grows is never refused.
   if changes.all(change => change is :append) { expect not reading.has_failed }
 }
+
+// What can happen to a followed file and its name.
+type Event = grow | move_away | move_back | remove | new_file | folder
+
+// The file that was opened, and whether its first name has been given to another.
+data Night {
+  bytes: List<u8>,
+  name: Text? = "live.log",
+  is_replaced: Bool = false,
+  size_when_first_replaced: Int? = none,
+}
+
+fn Night.apply(edit self, event: Event, logger: io.File) {
+  if event is :grow {
+    more = logged(0, @bytes.size, @bytes.size + any_size())
+    logger.add(more)
+    @bytes.extend(more)
+    return
+  }
+
+  // Each other event begins by freeing the name.
+  if event is :move_away | :move_back and @name == "live.log" {
+    io.rename("live.log", "rotated.log")
+    @name = "rotated.log"
+  } else {
+    io.remove("live.log")
+    if @name == "live.log" { @name = none }
+  }
+
+  match event {
+    :move_back if @name is not none => {
+      io.rename("rotated.log", "live.log")
+      @name = "live.log"
+    }
+    :new_file => Fs.write_file("live.log", sim.one_of([@bytes, logged(1, 0, any_size())]))
+    :folder => io.make_folders("live.log")
+    else => {}
+  }
+
+  @is_replaced = event is :new_file | :folder
+  if @is_replaced and @size_when_first_replaced is none { @size_when_first_replaced = @bytes.size }
+}
+
+fn play(events: [Event], last_pause: Duration) -> Night {
+  logger = io.open_to_write("live.log")
+  var night = Night { bytes: logger.read_all() }
+  for event in events {
+    _ = tasks.sleep(sim.one_of([10ms, 30ms, 250ms, 1s]))
+    night.apply(event, logger)
+  }
+
+  _ = tasks.sleep(last_pause)
+  night
+}
+
+test "following only succeeds if it read all of the file, and no other has its name" (
+  drawn: List<Event>,
+) {
+  Fs.write_file("live.log", logged(0, 0, any_size()))
+  last_pause = each(0ms, 1s)
+
+  // The reader never wins the race, so it's canceled once the events are over, as by a signal.
+  (reading, night) = tasks.race(
+    () => {
+      followed = read_slowly(1h)
+      _ = tasks.sleep(1h)
+      followed
+    },
+    () => play(drawn.first_items(5), last_pause) catch e { panic("the disk doesn't fail: {e}") },
+  )
+
+  if night.is_replaced { expect reading.has_failed }
+  expect night.bytes.starts_with(reading.bytes)
+  if reading.has_failed {
+    expect night.size_when_first_replaced is some(size) and reading.bytes.size >= size
+  } else {
+    expect reading.bytes == night.bytes
+  }
+}

@@ -1,7 +1,9 @@
 # Notes
 
 ## Open questions
-None.
+- If a followed file is only found to be replaced at the last look, after a signal, should the exit
+  code be 2? For now the run says `replaced` and ends by the signal, as any run does that fails after
+  one.
 
 ## Rules that must always hold
 1. Every byte from the first banner on is in exactly one attempt: the ranges are contiguous, never
@@ -24,6 +26,7 @@ None.
 13. After a run with `--save` that exits with 0, PATH holds exactly the bytes that were printed.
 14. Without `--save`, no file is written.
 15. `--save` never empties a file that has bytes in it and doesn't begin as a table does.
+16. A followed run never exits with 0 if FILE named another file at its last look.
 
 ## Other rules
 - A marker that lies wholly inside a longer one in the capture doesn't count, whatever their kinds.
@@ -67,6 +70,10 @@ None.
 - `--follow` looks for new bytes five times a second, and stays with the file if it's renamed. At
   SIGINT, SIGTERM or SIGHUP it reads what's left, finishes the table and exits with 0. On a pipe or
   a device it changes nothing. It takes a file that reports no size, as in /proc, to be empty.
+- Just before each look for new bytes, even the last one after a signal, `--follow` looks at what
+  FILE names. If that's another file of any kind, it reads what's left of the old one, finishes the
+  table, says `replaced` and exits with 2. If it's nothing, as for a broken link, it stays with the
+  old file. If FILE can't be looked at, that's a read error.
 - If a file is cut or started over while it's read, with or without `--follow`, the table is
   finished for the bytes from before, and the exit code is 2. That's judged by the file's size and
   by the last 4 KiB that were read, so a change that leaves those bytes in place isn't noticed.

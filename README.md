@@ -52,7 +52,8 @@ That prints:
 - **Input.** It reads a file, a pipe or a device, or standard input if none is named. With
   `--follow`, it keeps reading a file as it grows. Each row is printed when its attempt ends, and
   Ctrl-C prints the last row and the totals. If the file is cut or started over, the table ends
-  there, with an error.
+  there, with an error. So it does if another file takes a followed file's name, as when the logger
+  is restarted, once the rest of the old file has been read.
 - **Output.** If standard output is the same file as the capture, the run is refused, since the
   banners in its rows would count as boots. It can't see output that reaches the capture through
   another program, such as `tee -a`. And by the time it starts, `> night.log` has emptied the file.
@@ -90,8 +91,8 @@ That prints:
   `--panic BUG: --hang 'BUG: soft lockup'`, a soft lockup isn't a panic. To have both count, give a
   hang string without the panic string in it, as in `--hang 'soft lockup'`.
 - **Exit codes.** 0 means that the capture was read, however its boots ended. 2 means a wrong
-  option, a capture that's also the output, or one that couldn't all be read. 3 means that the
-  table couldn't be written, to standard output or to PATH.
+  option, a capture that's also the output, or one that couldn't all be read or was replaced. 3
+  means that the table couldn't be written, to standard output or to PATH.
 
 It reads a gigabyte of kernel log in about two seconds, and its memory doesn't grow with the
 capture. NOTES.md has the finer rules, such as what happens when markers overlap.

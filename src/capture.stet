@@ -5,6 +5,9 @@ import tasks
 // The file no longer holds what was read from it, so its next bytes would be another capture's.
 pub data Changed { name: Text }
 
+// The followed file's name now belongs to another file, so the logger has moved on from this one.
+pub data Replaced { name: Text }
+
 // A device gave some bytes and then reported an end. A serial port has none, so the rest was lost.
 pub data DeviceStopped { name: Text }
 
@@ -21,7 +24,7 @@ const compared_size = 4096
 type Bookmark { at: Size = 0, recent: List<u8> = [] }
 
 // A capture that's open, and that nothing has been read from yet.
-pub type Capture { source: Source }
+pub type Capture { path: Path?, source: Source }
 
 // Standard input is a stream unless it's redirected from the start of a file that's only read.
 type Source = opened(io.File, io.Stat) | input_stream(io.Reader, io.Stat?)
@@ -34,12 +37,12 @@ pub fn open(path: Path?) -> Capture {
     input = io.stdin()
     stat = io.stat("/dev/stdin")
     if stat is some(known) { refuse_if_unfit(input.name, known) }
-    return Capture { source: :input_stream(input, stat) }
+    return Capture { path, source: :input_stream(input, stat) }
   }
 
   stat = file.stat()
   refuse_if_unfit(file.name, stat)
-  Capture { source: :opened(file, stat) }
+  Capture { path, source: :opened(file, stat) }
 }
 
 // This is none for a stream on standard input, on a system that has no /dev/stdin.
@@ -70,25 +73,40 @@ pub fn Capture.read<E>(take self, handle: fn([u8]) fails E) {
 
 // Reads a file as it grows, until the task is canceled. What's in the file by then is all read.
 pub fn Capture.follow<E>(take self, handle: fn([u8]) fails E) {
-  if @source is :opened(file, stat) and stat.kind is :file {
-    follow_file(file, handle)
+  if @path is some(path) and @source is :opened(file, stat) and stat.kind is :file {
+    follow_file(path, file, handle)
   } else {
     @read(handle)  // A pipe or a device waits for its next bytes by itself.
   }
 }
 
-fn follow_file<E>(file: io.File, handle: fn([u8]) fails E) {
+fn follow_file<E>(path: Path, file: io.File, handle: fn([u8]) fails E) {
+  // It only succeeds if it looked at the name, and never found another file there.
+  claim before names_another_file(looked_at, _) { looked_at == path }
+  claim if succeeds {
+    names_another_file returned false and names_another_file never returned true
+  }
+
   var bookmark = Bookmark {}
   loop {
     is_last_round = tasks.is_canceled()
     tasks.uncanceled(forever, () => {
+      // This comes before the read, so that it takes in all that was written before a replacement.
+      is_replaced = names_another_file(path, file)
       bookmark.check(file)
       if file.size() > bookmark.at { bookmark.read_on(file, handle) }
+      if is_replaced { fail Replaced { name: file.name } }
     })
 
     if is_last_round { return }
     _ = tasks.sleep(poll_interval)
   }
+}
+
+fn names_another_file(path: Path, file: io.File) -> Bool {
+  // The path was valid when it was opened, so now it's a loop of links, which names nothing.
+  named = io.stat(path) catch io.Error { reason: :invalid, .. } { none }
+  named is some(found) and not found.is_same_file(file.stat())
 }
 
 fn refuse_if_unfit(name: Str, capture: io.Stat) {

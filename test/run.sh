@@ -41,9 +41,8 @@ trap 'kill $follower' EXIT
 printf 'Boot log' >> growing
 await_text out panicked
 
-# It stays with the file when that's renamed, and ignores a new one of the old name.
+# It stays with the file when that's renamed.
 mv growing rotated
-printf 'U-Boot U-Boot U-Boot U-Boot U-Boot' > growing
 printf 'in:' >> rotated
 trap - EXIT
 kill -TERM $follower

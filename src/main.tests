@@ -1206,6 +1206,22 @@ test "the table's end is saved even if it can't be printed" with scenarios {
   })
 }
 
+const closed_output = "bootsplit: the table is incomplete: \"standard output\": it's closed\n"
+
+test "closing the window just after a boot doesn't cost the saved table its end" with scenarios {
+  with_tool(() => {
+    process = start_command("{marker_options} -t --save table.txt -f night.log")
+    _ = tasks.sleep(2s)
+    capture = "{night}U-Boot{" ".repeat(32)}"
+    write_file("night.log", capture)
+    process.close_output()
+    process.signal(:hup)
+    expect process.wait_for_exit(1s) == 129
+    expect read_file("table.txt") == model.output(night_markers, capture, has_times_option: true)
+    expect process.stderr() == closed_output
+  })
+}
+
 test "a full disk stops the run, and what wasn't saved isn't printed" with scenarios {
   with_tool(() => {
     process = start_command("{marker_options} --save table.txt -f night.log")

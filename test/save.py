@@ -144,3 +144,16 @@ for change in [table.unlink, replace_with_a_file_as_long, lambda: table.write_by
     change()
     rest, errors = tool.communicate(timeout=20)
     assert (tool.returncode, heading + rest) == (3, TABLE) and b"table.txt" in errors, change
+
+# PATH gets every row, though the table's reader takes only the first, as `head -1` does.
+Path("long.log").write_bytes((b"U-Boot\nlogin:\n" + b"." * 8000) * 3000)
+LONG_TABLE = run("long.log")[1]
+CLOSED = b'bootsplit: the table is incomplete: "standard output": it\'s closed\n'
+table.write_bytes(OLD)
+tool = subprocess.Popen(
+    [*COMMAND, "--save", table, "long.log"], stdout=subprocess.PIPE, stderr=subprocess.PIPE
+)
+tool.stdout.readline()
+tool.stdout.close()
+assert (tool.wait(timeout=20), tool.stderr.read()) == (3, CLOSED)
+assert table.read_bytes() == LONG_TABLE, table.read_bytes().count(b"\n")

@@ -1222,6 +1222,76 @@ test "closing the window just after a boot doesn't cost the saved table its end"
   })
 }
 
+// How the reading ends, and what's said of that.
+table Ending  | source: Str   | message: Str {
+  input_ends  | "-"           | ""
+  interrupted | "-"           | "interrupted before the capture ended"
+  stopped     | "-f live.log" | ""
+  cut         | "-f live.log" | `"live.log": it was cut or rewritten while it was being read`
+  replaced    | "-f live.log" | `"live.log": it was replaced while it was being followed`
+}
+
+// What happens to PATH at the same moment, and what's said of that.
+table Mishap | message: Str {
+  nothing    | ""
+  removed    | `"table.txt": it was changed while the table was being saved`
+  full       | `the table is incomplete: "table.txt": the disk is full`
+}
+
+// Returns the run's result and PATH. Its output is closed before that piece, or else after them
+// all.
+fn run_in_pieces(
+  pieces: [Text],
+  close_at: Int?,
+  ending: Ending,
+  mishap: Mishap,
+) -> (CommandResult, Text?) {
+  scenarios.main_host().edit_disk(disk => { disk.free_bytes = 1_000_000 })
+  write_file("live.log", "")
+  process = start_command("{marker_options} -t --save table.txt {ending.source}")
+  for i, piece in pieces {
+    if close_at == i { process.close_output() }
+    process.type_text(piece)
+    write_file("live.log", pieces[..=i].join(""))
+    _ = tasks.sleep(1s)
+  }
+
+  if close_at == pieces.size { process.close_output() }
+  if mishap is :removed { io.remove("table.txt") }
+  match ending {
+    :input_ends => process.close_input()
+    :interrupted | :stopped => process.signal(:hup)
+    :cut => write_file("live.log", "")
+    :replaced => io.save("live.log", "", durable: false)
+  }
+
+  if mishap is :full {
+    scenarios.main_host().edit_disk(disk => { disk.free_bytes = 0 })
+  }
+
+  (result_of(process), read_file("table.txt"))
+}
+
+test "whenever standard output fails, PATH ends up as if it hadn't, and every error is reported" (
+  ending: Ending,
+  mishap: Mishap,
+) with scenarios {
+  with_tool(() => {
+    pieces = List.filled_by(1 + Sim.below(4), _ => Text(night[..1 + Sim.below(night.size)]))
+    (usual, usual_table) = run_in_pieces(pieces, none, ending, mishap)
+    (result, saved) = run_in_pieces(pieces, Sim.below(pieces.size + 1), ending, mishap)
+    expect saved == usual_table
+    expect usual.stdout.starts_with(result.stdout)
+    if result.stdout == usual.stdout {
+      expect result == usual  // The disk was full before there was any more to print.
+    } else {
+      others = [ending.message, mishap.message].filter(message => message != "")
+      expect result.stderr == closed_output + others.map(other => "bootsplit: {other}\n").join("")
+      expect result.exit_code == if ending is :interrupted | :stopped { 129 } else { 3 }
+    }
+  })
+}
+
 test "a full disk stops the run, and what wasn't saved isn't printed" with scenarios {
   with_tool(() => {
     process = start_command("{marker_options} --save table.txt -f night.log")

@@ -27,6 +27,7 @@
 14. Without `--save`, no file is written.
 15. `--save` never empties a file that has bytes in it and doesn't begin as a table does.
 16. A followed run never exits with 0 if FILE named another file at its last look.
+17. Whenever standard output fails, PATH ends up as it would have if it hadn't.
 
 ## Other rules
 - A marker that lies wholly inside a longer one in the capture doesn't count, whatever their kinds.
@@ -101,7 +102,10 @@
 - After those refusals, a regular file at PATH is refused with exit code 2 and `isn't a table`, unless
   it's empty or begins with all of `ATTEMPT       START` or `0 attempts in `. It's read to tell, even
   if it reports no size, just before it's emptied. If it can't be read, it's left, with exit code 3.
-- Text that can't be written to PATH isn't printed. Text that can't be printed is already in PATH.
+- Text that can't be written to PATH isn't printed, and the run stops at once. Without `--save`, it
+  also stops at once if standard output fails.
+- With `--save`, a failure of standard output is reported when the run ends, before any error of the
+  capture or of PATH, each on its own line. The exit code is 3, even if the capture had an error too.
 - If PATH is removed, replaced or changed in size during the run, the table is still printed to its
   end, and then the exit code is 3. A change in place that keeps its size isn't noticed.
 - As with the shell's `>`, PATH may be a link, a device or a pipe, and it isn't synced to the disk.

@@ -64,6 +64,9 @@ That prints:
   `ATTEMPT       START` or `0 attempts in `. Only the beginning is looked at, so notes that you've
   added below a table are lost with it. If PATH is removed, replaced or resized during the run, the
   exit code is 3.
+- **Losing the screen.** With `--save`, a failed write to standard output ends only the printing, as
+  after `| head` or a closed window. The run goes on to its usual end, and PATH gets the whole table.
+  It then reports the failure, and exits with 3, or ends by its signal if it had one.
 - **Serial ports.** It doesn't set one up, so run `stty raw -echo` on it first. Otherwise the port
   can take a 0x04 byte of line noise for the end of its input. When a character device reports an
   end, even by Ctrl-D at a terminal, the table is finished for the bytes so far, and the exit code

@@ -48,7 +48,15 @@ Options is cli.Cli {
 }
 
 // The ways that a run can fail. Each one holds the message for the user.
-type Failure = bad_markers(Text) | bad_save(Text) | read_failed(Text) | write_failed(Text)
+type Failure =
+  | bad_markers(Text)
+  | bad_save(Text)
+  | read_failed(Text)
+  | write_failed(Text)
+  | print_failed(List<Text>)  // The run went on saving, so there may be other messages too.
+
+// Where the table goes. If it's being saved, a failure to print ends only the printing.
+data Output { saved: TableFile?, print_problem: Text? = none }
 
 spec fn Options.texts_of(self, kind: Kind) -> [Argument] {
   match kind {
@@ -124,7 +132,7 @@ fn markers_from(options: Options) -> Markers {
   }
 }
 
-fn incomplete(error: io.Error) -> Failure { :write_failed("the table is incomplete: {error}") }
+fn incomplete(error: io.Error) -> Text { "the table is incomplete: {error}" }
 
 // All that has been written to the saved file, if there is one.
 spec fn contents(saved: TableFile?) -> List<u8>? {
@@ -136,41 +144,61 @@ spec fn extended(before: List<u8>?, text: [u8]) -> List<u8>? {
 }
 
 // A row is printed even after a signal, since the splitter won't return its attempt again.
-fn print(text: Str, edit saved: TableFile?) {
-  claim if succeeds { io.printed() == text.bytes }
-  claim if succeeds { contents(saved) == extended(contents(old saved), text.bytes) }
+fn print(text: Str, edit output: Output) {
+  claim if succeeds and output.print_problem is none { io.printed() == text.bytes }
+  claim if succeeds {
+    contents(output.saved) == extended(contents(old output.saved), text.bytes)
+  }
 
-  // Text is saved before it's printed.
-  claim before io.write_stdout(_) { (old saved) is none or TableFile.add returned _ }
+  // Text is saved before it's printed, and then only a failure to save it stops the run.
+  claim before io.write_stdout(_) { (old output.saved) is none or TableFile.add returned _ }
+  claim if (old output.saved) is not none { fails == (TableFile.add failed _) }
+
+  // A failure to print is never overlooked or forgotten, and nothing is printed after one.
+  claim if succeeds {
+    (output.print_problem is not none)
+      == ((old output.print_problem) is not none or io.write_stdout failed _)
+  }
+
+  claim if succeeds and (old output.saved) is none { io.write_stdout never failed _ }
+  claim before io.write_stdout(_) { (old output.print_problem) is none }
 
   if text.is_empty() { return }
   tasks.uncanceled(forever, () => {
-    if edit saved is some(file) { file.add(text) }
-    io.write_stdout(text)
+    if edit output.saved is some(file) { file.add(text) }
+    if output.print_problem is not none { return }
+    io.write_stdout(text) catch e {
+      if output.saved is none { fail e }
+      output.print_problem = incomplete(e)
+    }
   }) catch e {
-    fail incomplete(e)
+    fail Failure.write_failed(incomplete(e))
   }
 }
 
-fn print_rows(edit pipeline: Pipeline, chunk: [u8], edit saved: TableFile?) {
+fn print_rows(edit pipeline: Pipeline, chunk: [u8], edit output: Output) {
   claim pipeline.splitter.pushed == old pipeline.splitter.pushed + chunk
   claim if succeeds {
-    io.printed() is some(rows)
-      and pipeline.written == old pipeline.written + rows
-      and contents(saved) == extended(contents(old saved), rows)
+    any Pipeline.push(_, _) returned rows {
+      pipeline.written == old pipeline.written + rows.bytes
+        and contents(output.saved) == extended(contents(old output.saved), rows.bytes)
+        and if output.print_problem is none { io.printed() == rows.bytes }
+    }
   }
 
-  print(pipeline.push(chunk), edit saved)
+  print(pipeline.push(chunk), edit output)
 }
 
-fn print_rest(take pipeline: Pipeline, edit saved: TableFile?) {
+fn print_rest(take pipeline: Pipeline, edit output: Output) {
   claim if succeeds {
-    io.printed() is some(rest)
-      and (old pipeline).is_completed_by(rest)
-      and contents(saved) == extended(contents(old saved), rest)
+    any Pipeline.finish(_) returned rest {
+      (old pipeline).is_completed_by(rest.bytes)
+        and contents(output.saved) == extended(contents(old output.saved), rest.bytes)
+        and if output.print_problem is none { io.printed() == rest.bytes }
+    }
   }
 
-  print(pipeline.finish(), edit saved)
+  print(pipeline.finish(), edit output)
 }
 
 // Even after a signal, the file is needed for the end of the table.
@@ -207,11 +235,10 @@ fn close_saved(take saved: TableFile?) {
 
   file = take saved else return
   file.close() catch e {
-    fail match e {
+    fail Failure.write_failed(match e {
       io.Error(error) => incomplete(error)
-      table_file.Changed(lost) =>
-        Failure.write_failed("\"{lost.name}\": it was changed while the table was being saved")
-    }
+      table_file.Changed(lost) => "\"{lost.name}\": it was changed while the table was being saved"
+    })
   }
 }
 
@@ -245,7 +272,7 @@ fn run(options: Options) {
   claim never uses Stdout except [print_rows, print_rest]
   claim never uses Pipeline.push except [print_rows]
 
-  // The table ends once, and nothing is printed after that or after a write that failed.
+  // The table ends once, and nothing is written after that or after a write that stopped the run.
   claim before print_rows(_, _, _) { print_rest never called and print_rows never failed _ }
   claim before print_rest(_, _) { print_rows never failed _ }
   claim print_rest.calls.size <= 1
@@ -263,6 +290,10 @@ fn run(options: Options) {
     read_capture returned _ and print_rest returned _ and close_saved returned _
   }
 
+  claim if succeeds {
+    every print_rest(_, output) returned _ { output.print_problem is none }
+  }
+
   // The only file that's ever written is the one for --save, once the markers are accepted and the
   // capture is open.
   claim never uses files except [files.read, table_file.create, TableFile.add, TableFile.close]
@@ -276,22 +307,32 @@ fn run(options: Options) {
   is_timed = options.times or not options.stages.is_empty()
   var pipeline = Pipeline.new(markers_from(options), is_timed)
   input = open_capture(options)
-  var saved = create_saved(options, input)
-  var problem: Text? = none
-  read_capture(input, options, chunk => print_rows(edit pipeline, chunk, edit saved)) catch e {
-    problem = match e {
-      io.Error(error) => read_problem(error)
-      capture.Changed(file) => "\"{file.name}\": it was cut or rewritten while it was being read"
-      capture.Replaced(file) => "\"{file.name}\": it was replaced while it was being followed"
-      capture.DeviceStopped(device) => "\"{device.name}\": the device stopped giving input, "
-        + "and a serial port needs `stty raw -echo` first"
-      Failure(failure) => fail failure
+  var output = Output { saved: create_saved(options, input) }
+  var problem: Text? = none, write_problem: Text? = none
+  {
+    read_capture(input, options, chunk => print_rows(edit pipeline, chunk, edit output)) catch e {
+      problem = match e {
+        io.Error(error) => read_problem(error)
+        capture.Changed(file) => "\"{file.name}\": it was cut or rewritten while it was being read"
+        capture.Replaced(file) => "\"{file.name}\": it was replaced while it was being followed"
+        capture.DeviceStopped(device) => "\"{device.name}\": the device stopped giving input, "
+          + "and a serial port needs `stty raw -echo` first"
+        Failure(failure) => fail failure
+      }
     }
+
+    // If reading stops early, as when a serial port is unplugged, what was read is still reported.
+    if problem is none or not pipeline.is_empty() { print_rest(pipeline, edit output) }
+    close_saved(take output.saved)
+  } catch :write_failed(message) {
+    write_problem = message
   }
 
-  // If reading stops early, as when a serial adapter is unplugged, what was read is still reported.
-  if problem is none or not pipeline.is_empty() { print_rest(pipeline, edit saved) }
-  close_saved(saved)
+  if output.print_problem is some(first) {
+    fail Failure.print_failed([some(first), problem, write_problem].filter_map(message => message))
+  }
+
+  if write_problem is some(message) { fail Failure.write_failed(message) }
   if problem is some(message) { fail Failure.read_failed(message) }
 }
 
@@ -307,6 +348,10 @@ fn run_to_exit_code(options: Options) -> u8 {
     return match failure {
       :bad_markers(message) | :bad_save(message) | :read_failed(message) => report_error(2, message)
       :write_failed(message) => report_error(3, message)
+      :print_failed(messages) => {
+        for message in messages { _ = report_error(3, message) }
+        3
+      }
     }
   }
 

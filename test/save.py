@@ -2,6 +2,7 @@
 # Has the built program, $PROGRAM, save its table to real files, links, pipes and devices.
 import itertools
 import os
+import pty
 import signal
 import subprocess
 import time
@@ -157,3 +158,38 @@ tool.stdout.readline()
 tool.stdout.close()
 assert (tool.wait(timeout=20), tool.stderr.read()) == (3, CLOSED)
 assert table.read_bytes() == LONG_TABLE, table.read_bytes().count(b"\n")
+
+# So it does if the output can't take even the first, whatever becomes of the message.
+reader, closed_pipe = os.pipe()
+os.close(reader)
+window, closed_terminal = pty.openpty()
+os.close(window)
+outputs = [closed_pipe, closed_terminal, os.open(os.devnull, os.O_RDONLY)]
+if os.path.exists("/dev/full"):
+    outputs.append(os.open("/dev/full", os.O_WRONLY))
+for output, is_shared in itertools.product(outputs, [False, True]):
+    table.write_bytes(OLD)
+    result = subprocess.run(
+        [*COMMAND, "--save", table, "long.log"],
+        stdout=output,
+        stderr=output if is_shared else subprocess.PIPE,
+        timeout=20,
+    )
+    assert result.returncode == 3 and table.read_bytes() == LONG_TABLE, (output, result)
+    assert is_shared or result.stderr.count(b'"standard output"') == 1, (output, result)
+
+# A followed run goes on saving with no screen, until its signal.
+table.write_bytes(OLD)
+Path("live.log").write_bytes(CAPTURE)
+tool = subprocess.Popen(
+    [*COMMAND, "--save", table, "-f", "live.log"], stdout=closed_terminal, stderr=closed_terminal
+)
+try:
+    wait_until(lambda: b"ready" in table.read_bytes())
+    with open("live.log", "ab") as logger:
+        logger.write(CAPTURE)
+    wait_until(lambda: table.read_bytes().count(b"banner") == 3)
+    tool.send_signal(signal.SIGHUP)
+    assert (tool.wait(timeout=20), table.read_bytes()) == (-signal.SIGHUP, run("live.log")[1])
+finally:
+    tool.kill()

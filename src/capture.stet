@@ -2,11 +2,10 @@
 import io
 import tasks
 
-// The file no longer holds what was read from it, so its next bytes would be another capture's.
-pub data Changed { name: Text }
-
-// The followed file's name now belongs to another file, so the logger has moved on from this one.
-pub data Replaced { name: Text }
+// The next bytes under this name would be another capture's.
+pub type Changed =
+  | rewritten(Text)  // The file no longer holds what was read from it.
+  | replaced(Text)   // Another file has the name now.
 
 // A device gave some bytes and then reported an end. A serial port has none, so the rest was lost.
 pub data DeviceStopped { name: Text }
@@ -24,7 +23,7 @@ const compared_size = 4096
 type Bookmark { at: Size = 0, recent: List<u8> = [] }
 
 // A capture that's open, and that nothing has been read from yet.
-pub type Capture { path: Path?, source: Source }
+pub type Capture { path: Path, source: Source }
 
 // Standard input is a stream unless it's redirected from the start of a file that's only read.
 type Source = opened(io.File, io.Stat) | input_stream(io.Reader, io.Stat?)
@@ -37,12 +36,12 @@ pub fn open(path: Path?) -> Capture {
     input = io.stdin()
     stat = io.stat("/dev/stdin")
     if stat is some(known) { refuse_if_unfit(input.name, known) }
-    return Capture { path, source: :input_stream(input, stat) }
+    return Capture { path: "/dev/stdin", source: :input_stream(input, stat) }
   }
 
   stat = file.stat()
   refuse_if_unfit(file.name, stat)
-  Capture { path, source: :opened(file, stat) }
+  Capture { path: path else "/dev/stdin", source: :opened(file, stat) }
 }
 
 // This is none for a stream on standard input, on a system that has no /dev/stdin.
@@ -73,8 +72,8 @@ pub fn Capture.read<E>(take self, handle: fn([u8]) fails E) {
 
 // Reads a file as it grows, until the task is canceled. What's in the file by then is all read.
 pub fn Capture.follow<E>(take self, handle: fn([u8]) fails E) {
-  if @path is some(path) and @source is :opened(file, stat) and stat.kind is :file {
-    follow_file(path, file, handle)
+  if @source is :opened(file, stat) and stat.kind is :file {
+    follow_file(@path, file, handle)
   } else {
     @read(handle)  // A pipe or a device waits for its next bytes by itself.
   }
@@ -95,7 +94,7 @@ fn follow_file<E>(path: Path, file: io.File, handle: fn([u8]) fails E) {
       is_replaced = names_another_file(path, file)
       bookmark.check(file)
       if file.size() > bookmark.at { bookmark.read_on(file, handle) }
-      if is_replaced { fail Replaced { name: file.name } }
+      if is_replaced { fail Changed.replaced(file.name) }
     })
 
     if is_last_round { return }
@@ -140,11 +139,11 @@ fn Bookmark.read_on<E>(edit self, file: io.File, handle: fn([u8]) fails E) {
 
 fn Bookmark.check(self, file: io.File) {
   if file.read_exact(@at - @recent.size, @recent.size) != @recent {
-    fail Changed { name: file.name }
+    fail Changed.rewritten(file.name)
   }
 }
 
 // A Reader says that a file is busy when it finds that the file has got shorter.
 fn next_chunk(edit reader: io.Reader) -> List<u8>? {
-  reader.next() catch io.Error { reason: :busy, .. } { fail Changed { name: reader.name } }
+  reader.next() catch io.Error { reason: :busy, .. } { fail Changed.rewritten(reader.name) }
 }

@@ -313,8 +313,10 @@ fn run(options: Options) {
     read_capture(input, options, chunk => print_rows(edit pipeline, chunk, edit output)) catch e {
       problem = match e {
         io.Error(error) => read_problem(error)
-        capture.Changed(file) => "\"{file.name}\": it was cut or rewritten while it was being read"
-        capture.Replaced(file) => "\"{file.name}\": it was replaced while it was being followed"
+        capture.Changed(:rewritten(name)) =>
+          "\"{name}\": it was cut or rewritten while it was being read"
+        capture.Changed(:replaced(name)) =>
+          "\"{name}\": it was replaced while it was being followed"
         capture.DeviceStopped(device) => "\"{device.name}\": the device stopped giving input, "
           + "and a serial port needs `stty raw -echo` first"
         Failure(failure) => fail failure

@@ -1082,6 +1082,16 @@ test "the table isn't saved over the capture" with scenarios {
   })
 }
 
+test "a device that's the capture is refused as PATH" with scenarios {
+  with_tool(() => {
+    write_file("/dev/ttyS0", night)
+    device = each("/dev/null", "/dev/ttyS0")
+    expect run_command("-b U-Boot --save {device} {each("", "--follow")} {device}")
+      == refusal("--save \"{device}\": it's the same file as the capture")
+    expect read_file("/dev/ttyS0") == night
+  })
+}
+
 test "a capture that's named as PATH by mistake isn't emptied" with scenarios {
   with_tool(() => {
     options = "-b U-Boot -p 'Kernel panic' -r login:"

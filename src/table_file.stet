@@ -41,13 +41,14 @@ spec fn is_expendable(contents: [u8]) -> Bool {
 pub fn create(path: Path, capture: io.Stat?, output: io.Stat?) -> TableFile {
   claim if succeeds { result.added.size == 0 and file_changes.create returned _ }
 
-  // What's emptied has just been looked at, and isn't the capture or standard output.
+  // What's emptied has just been looked at, and isn't the capture, whatever kind of file that
+  // is. Only a device may be standard output.
   claim before file_changes.create(emptied, _) {
     emptied == path
       and last io.stat(seen) returned found
       and seen == path
-      and if found is some(file) and file.kind is not :char_device {
-        not is_also(file, capture) and not is_also(file, output)
+      and if found is some(file) {
+        not is_also(file, capture) and (file.kind is :char_device or not is_also(file, output))
       }
   }
 

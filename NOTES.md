@@ -97,8 +97,9 @@
   doesn't wait for its first byte. A capture that's a folder, or is standard output, is refused
   before that. One whose first read fails leaves PATH empty.
 - A PATH that's the capture or standard output, under any name or link, is refused with exit code 2
-  and left as it was. That goes for a pipe too, but a terminal or another character device may be
-  both. It isn't compared with standard error, so `2> PATH` does put messages there.
+  and left as it was. That goes for every kind of file, even /dev/null, except that a character
+  device that isn't the capture may be standard output. It isn't compared with standard error, so
+  `2> PATH` does put messages there. A device's second node, such as /dev/tty, is another file.
 - After those refusals, a regular file at PATH is refused with exit code 2 and `isn't a table`, unless
   it's empty or begins with all of `ATTEMPT       START` or `0 attempts in `. It's read to tell, even
   if it reports no size, just before it's emptied. If it can't be read, it's left, with exit code 3.

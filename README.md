@@ -59,11 +59,12 @@ That prints:
   another program, such as `tee -a`. And by the time it starts, `> night.log` has emptied the file.
 - **Saving.** `--save PATH` writes all that's printed to PATH too, each row just before it's
   printed, and Ctrl-C finishes both tables. PATH is created or emptied as soon as the capture is
-  open, so a wrong option or a missing capture leaves it as it was. It's refused if it's the capture
-  or standard output. So is a regular file that isn't empty and doesn't begin as a table does, with
-  `ATTEMPT       START` or `0 attempts in `. Only the beginning is looked at, so notes that you've
-  added below a table are lost with it. If PATH is removed, replaced or resized during the run, the
-  exit code is 3.
+  open, so a wrong option or a missing capture leaves it as it was. If PATH is removed, replaced or
+  resized during the run, the exit code is 3.
+- **What PATH can't be.** It's refused if it's the capture, even a serial port or /dev/null, or if
+  it's standard output and not a device. So is a regular file that isn't empty and doesn't begin as
+  a table does, with `ATTEMPT       START` or `0 attempts in `. Only the beginning is looked at, so
+  notes that you've added below a table are lost with it.
 - **Losing the screen.** With `--save`, a failed write to standard output ends only the printing, as
   after `| head` or a closed window. The run goes on to its usual end, and PATH gets the whole table.
   It then reports the failure, and exits with 3, or ends by its signal if it had one.

@@ -63,13 +63,15 @@ pub fn create(path: Path, capture: io.Stat?, output: io.Stat?) -> TableFile {
     }
   }
 
-  // A terminal or /dev/null may be shared, since it doesn't keep what's written to it.
-  if io.stat(path) is some(existing) and existing.kind is not :char_device {
+  if io.stat(path) is some(existing) {
     if capture is some(read) and read.is_same_file(existing) {
       fail SameAsCapture { name: path.display() }
     }
 
-    if output is some(written) and written.is_same_file(existing) {
+    // A terminal or /dev/null may be shared with the output, since it doesn't keep what's written.
+    if existing.kind is not :char_device
+        and output is some(written)
+        and written.is_same_file(existing) {
       fail SameAsOutput { name: path.display() }
     }
 

@@ -3,9 +3,11 @@
 import itertools
 import os
 import pty
+import select
 import signal
 import subprocess
 import time
+import tty
 from pathlib import Path
 
 COMMAND = [os.environ["PROGRAM"], "-b", "U-Boot", "-r", "login:", "--times"]
@@ -52,7 +54,7 @@ for name in table_names:
 
 # PATH may be a device or a pipe.
 assert run("--save", os.devnull, "night.log") == (0, TABLE, b"")
-assert run("--save", os.devnull, os.devnull, stdout=subprocess.DEVNULL) == (0, None, b"")
+assert run("--save", os.devnull, "night.log", stdout=subprocess.DEVNULL) == (0, None, b"")
 with subprocess.Popen(["timeout", "20", "cat", "pipe"], stdout=subprocess.PIPE) as reader:
     assert run("--save", "pipe", "night.log") == (0, TABLE, b"")
     assert reader.stdout.read() == TABLE
@@ -75,6 +77,27 @@ for name in night_names:
 
 assert night.read_bytes() == CAPTURE
 assert is_refused(run("--save", "pipe", "pipe"), b"same file as the capture")
+
+# Nor is the table typed into a port that's the capture, or written to any other device that is.
+board, console = pty.openpty()
+tty.setraw(console)
+os.write(board, CAPTURE)
+for device, opened in [(os.ttyname(console), console), (os.devnull, subprocess.DEVNULL)]:
+    link = f"device{opened}"
+    os.symlink(device, link)
+    for name in [device, link]:
+        for operands in [[device], [link], ["--follow", device]]:
+            result = run("--save", name, *operands)
+            assert is_refused(result, b"same file as the capture"), (name, operands, result)
+
+    for name, operands in itertools.product([device, link, "/dev/stdin"], [[], ["-"]]):
+        result = run("--save", name, *operands, stdin=opened)
+        assert is_refused(result, b"same file as the capture"), (name, operands, result)
+
+assert not select.select([board], [], [], 0)[0], "something was sent to the board"
+
+# A terminal that isn't the capture may be PATH, and standard output too.
+assert run("--save", os.ttyname(console), night, stdin=console, stdout=console) == (0, None, b"")
 
 # Nor is it emptied when the run isn't reading it, or has it through a pipe.
 for name in night_names:

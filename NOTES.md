@@ -100,9 +100,9 @@
   and left as it was. That goes for every kind of file, even /dev/null, except that a character
   device that isn't the capture may be standard output. It isn't compared with standard error, so
   `2> PATH` does put messages there. A device's second node, such as /dev/tty, is another file.
-- After those refusals, a regular file at PATH is refused with exit code 2 and `isn't a table`, unless
-  it's empty or begins with all of `ATTEMPT       START` or `0 attempts in `. It's read to tell, even
-  if it reports no size, just before it's emptied. If it can't be read, it's left, with exit code 3.
+- After those refusals, a regular file at PATH is refused with exit code 2 and `isn't a table`,
+  unless it's empty or begins with all of `ATTEMPT       START` or `0 attempts in `. It's read just
+  before it's emptied, even if it reports no size. If it can't be read, it's left, with exit code 3.
 - Text that can't be written to PATH isn't printed, and the run stops at once. Without `--save`, it
   also stops at once if standard output fails.
 - With `--save`, a failure of standard output is reported when the run ends, before any error of the

@@ -52,8 +52,8 @@ That prints:
 - **Input.** It reads a file, a pipe or a device, or standard input if none is named. With
   `--follow`, it keeps reading a file as it grows. Each row is printed when its attempt ends, and
   Ctrl-C prints the last row and the totals. If the file is cut or started over, the table ends
-  there, with an error. So it does if another file takes a followed file's name, as when the logger
-  is restarted, once the rest of the old file has been read.
+  there, with an error. If another file takes a followed file's name, as when the logger is
+  restarted, the rest of the old file is read, and the table ends with an error too.
 - **Output.** If standard output is the same file as the capture, the run is refused, since the
   banners in its rows would count as boots. It can't see output that reaches the capture through
   another program, such as `tee -a`. And by the time it starts, `> night.log` has emptied the file.
@@ -95,8 +95,8 @@ That prints:
   `--panic BUG: --hang 'BUG: soft lockup'`, a soft lockup isn't a panic. To have both count, give a
   hang string without the panic string in it, as in `--hang 'soft lockup'`.
 - **Exit codes.** 0 means that the capture was read, however its boots ended. 2 means a wrong
-  option, a capture that's also the output, or one that couldn't all be read or was replaced. 3
-  means that the table couldn't be written, to standard output or to PATH.
+  option, a PATH that's refused, a capture that's also the output, or one that couldn't all be read
+  or was replaced. 3 means that the table couldn't be written, to standard output or to PATH.
 
 It reads a gigabyte of kernel log in about two seconds, and its memory doesn't grow with the
 capture. NOTES.md has the finer rules, such as what happens when markers overlap.
@@ -112,7 +112,8 @@ extra/multi_search and std. A marker that's inside a longer one in the capture d
   it's the last, and otherwise "reset before ready".
 - Its elapsed time runs from the first timestamp that starts in its range to the highest one there,
   and it has none just when there's no such timestamp. All text in the timestamp format of NOTES.md
-  is read as its value in microseconds, and no other text is.
+  is read as its value in microseconds, and no other text is. No timestamp is read as 100,000,000
+  seconds or more, which a clock that counts from 1970 passed in 1973.
 - It reaches just the stages that start in it before any deciding string, each at its first
   appearance. Their times and TOOK come from just the timestamps in its range that start at or
   before the string. So no stage or timestamp that starts after the deciding string changes them.
@@ -128,28 +129,40 @@ extra/multi_search and std. A marker that's inside a longer one in the capture d
 - Not a byte of it depends on how the capture is split into reads.
 - Between reads, fewer bytes are held back than the longest marker has, or than 32 if that's more.
 
-**The command** (src/main.stet)
+**The command** (src/main.stet and src/capture.stet)
 - The markers are just the bytes in the parsed options, each of the kind that its option names.
   They're refused as a conflict just when one text is given as two kinds. The stages keep the order
   in which they were first given, and times are shown just when there's `--times` or a stage.
 - The table is printed in pieces: the rows that each read completes, and then the table's end. Each
-  piece is printed when it's made, and the run prints nothing else on standard output.
-- If reading stops early after some bytes, the table's end is still printed, unless a write fails.
-  It's printed only once, and nothing comes after it.
-- If a write fails, to standard output or to PATH, neither gets any more of the table.
-- A run only succeeds if no read error was reported, no write failed and the table was finished.
+  piece is printed when it's made, unless printing has failed, and the run prints nothing else on
+  standard output.
+- If reading stops early after some bytes, the table's end is still made, unless a failed write has
+  stopped the run. It's made only once, and nothing comes after it.
+- A failed write to PATH stops the run, and so does one to standard output without `--save`. No more
+  of the table is written after that.
+- With `--save`, a piece that can't be printed leaves a note of that. A piece that finds the note
+  keeps it, and isn't printed.
+- A run only succeeds if no read error was reported, no write stopped it, and the table was finished
+  with no such note.
+- Following a file only succeeds if it looked at FILE, and never found another file there. When it
+  looks, and how it tells two files apart, are only tested.
 - No index or sum in this program's own code can go out of range, apart from the counts of attempts
   and the saved table's size.
 
 **Saving** (src/main.stet and src/table_file.stet)
 - Without `--save`, no file is created. With it, PATH is only emptied after the markers are accepted
   and the capture is open, and before any of it is read.
-- PATH isn't emptied if it was found to be the capture or standard output, though a character device,
-  such as a serial port, may be both. Finding out which files those two are is only tested.
-- Saving a piece of the table adds just that piece to PATH, before it's printed.
+- PATH isn't opened for writing if it was found to be the capture, whatever kind of file that is, or
+  to be standard output and not a character device. Finding out which files those two are is only
+  tested.
+- A PATH that was found to be a regular file is only emptied if, when it was read just before, it
+  was empty or began as a table does.
+- Saving a piece of the table adds just that piece to PATH, before it's printed, and whether or not
+  it can be. With `--save`, a piece only stops the run if it can't be saved.
 
 Printing and saving are proved one piece at a time. It's only tested that a run's pieces join up into
-the whole table, on standard output and in PATH.
+the whole table, on standard output and in PATH, and that the note of a failure to print is passed
+from each piece to the next.
 
 The proofs begin at the parsed options and the bytes that were read, and end at the calls that write.
 They don't show that a run ends, or that valid markers always fit the search tables.
@@ -163,9 +176,13 @@ They don't show that a run ends, or that valid markers always fit the search tab
 - That PATH ends up with just what was printed: for generated captures from each kind of source,
   after signals and a cut capture, and on real files, links and pipes. A failing or full disk, and a
   PATH that's removed, replaced or taken over by a second run, are tested too.
+- That a saved table is accepted as the next run's PATH, and a file that can't be read is left alone.
+- That PATH ends up the same if standard output fails, at generated moments and however the run ends,
+  and with real pipes, terminals and a full device.
 - What signals do, and that a failed read or a rewritten file is noticed. Reads are made to fail
   after each byte of standard input, partway through a file, and on a real terminal that goes away.
-  Files are appended to, cut and started over at generated moments.
+  Files are appended to, cut and started over at generated moments. Followed ones are also moved,
+  removed and replaced, both at generated moments and on a real disk.
 
 The whole command is also compared with an independent model, on generated options and captures,
 and the built program is run on a gigabyte. Its speed and its total memory were measured by hand.

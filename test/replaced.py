@@ -1,5 +1,5 @@
 #!/usr/bin/env python3
-# Has the built program, $PROGRAM, follow a real file whose name is then given to another, or to none.
+# Has the built program, $PROGRAM, follow a real file whose name then goes to another, or to none.
 import itertools
 import os
 import shutil

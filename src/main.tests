@@ -1256,7 +1256,8 @@ fn run_in_pieces(
   ending: Ending,
   mishap: Mishap,
 ) -> (CommandResult, Text?) {
-  scenarios.main_host().edit_disk(disk => { disk.free_bytes = 1_000_000 })
+  scenarios.main_host().set_disk_fault(:ok)
+  write_file("table.txt", old_table)
   write_file("live.log", "")
   process = start_command("{marker_options} -t --save table.txt {ending.source}")
   for i, piece in pieces {
@@ -1275,10 +1276,7 @@ fn run_in_pieces(
     :replaced => io.save("live.log", "", durable: false)
   }
 
-  if mishap is :full {
-    scenarios.main_host().edit_disk(disk => { disk.free_bytes = 0 })
-  }
-
+  if mishap is :full { scenarios.main_host().set_disk_fault(:full) }
   (result_of(process), read_file("table.txt"))
 }
 

@@ -1,10 +1,5 @@
 # Notes
 
-## Open questions
-- If a followed file is only found to be replaced at the last look, after a signal, should the exit
-  code be 2? For now the run says `replaced` and ends by the signal, as any run does that fails after
-  one.
-
 ## Rules that must always hold
 1. Every byte from the first banner on is in exactly one attempt: the ranges are contiguous, never
    overlap, and end where the capture does.
@@ -73,8 +68,8 @@
   a device it changes nothing. It takes a file that reports no size, as in /proc, to be empty.
 - Just before each look for new bytes, even the last one after a signal, `--follow` looks at what
   FILE names. If that's another file of any kind, it reads what's left of the old one, finishes the
-  table, says `replaced` and exits with 2. If it's nothing, as for a broken link, it stays with the
-  old file. If FILE can't be looked at, that's a read error.
+  table, says `replaced` and exits with 2, or ends by the signal if it has had one. If it's nothing,
+  as for a broken link, it stays with the old file. If FILE can't be looked at, that's a read error.
 - If a file is cut or started over while it's read, with or without `--follow`, the table is
   finished for the bytes from before, and the exit code is 2. That's judged by the file's size and
   by the last 4 KiB that were read, so a change that leaves those bytes in place isn't noticed.

@@ -830,8 +830,9 @@ test "following stops as soon as a row can't be written" with scenarios {
 
 test "only a file can be followed" with scenarios {
   with_tool(() => {
-    result = run_command(each("-b x --follow", "-b x --follow -"))
+    result = run_command(each("-b x --follow", "-b x --follow -"), input: each("", "U-Boot\n"))
     expect result.exit_code == 2 and result.stderr.contains("--follow needs a FILE")
+    expect result.stdout == ""
     expect run_command("-b x --follow logs") == refusal(`"logs": it's a folder`)
   })
 }
@@ -1351,5 +1352,150 @@ test "a run whose saved table was taken over by another run doesn't succeed" wit
       stdout: night_table,
       stderr: "bootsplit: \"table.txt\": it was changed while the table was being saved\n",
     }
+  })
+}
+
+test "markers that partly overlap both count, except for a banner that overlaps the last one"
+    with scenarios {
+  with_tool(() => {
+    options = "-b ==== -b BOOT -r USB -"
+    capture = "noise\n=======\nUSBOOT\n========\n"
+    expected = """
+      ATTEMPT       START         END       ELAPSED  OUTCOME             SEEN
+            1           6          16             -  ready               banner "====", ready "USB" at 14
+            2          16          21             -  reset before ready  banner "BOOT"
+            3          21          25             -  reset before ready  banner "===="
+            4          25          30             -  still running       banner "===="
+
+      4 attempts in 30 bytes: 1 ready, 0 panicked, 2 reset before ready, 1 still running
+
+      """
+    expect run_command(options, input: capture) == CommandResult { stdout: expected }
+  })
+}
+
+test "a whole marker at the end counts, even inside a longer one that's pending" with scenarios {
+  with_tool(() => {
+    options = "-b U-Boot -p BUG: --hang 'BUG: soft lockup' -r login:"
+    capture = "U-Boot\nBUG: soft lockup\nU-Boot\nBUG: soft lo"
+    expected = """
+      ATTEMPT       START         END       ELAPSED  OUTCOME             SEEN
+            1           0          24             -  reset before ready  banner "U-Boot", hang "BUG: soft lockup" at 7
+            2          24          43             -  panicked            banner "U-Boot", panic "BUG:" at 31
+
+      2 attempts in 43 bytes: 0 ready, 1 panicked, 1 reset before ready, 0 still running (1 with a hang string)
+      pending: hang "BUG: soft lockup" at 31, cut off after 12 of its 16 bytes
+      pending: ready "login:" at 41, cut off after 2 of its 6 bytes
+
+      """
+    expect run_command(options, input: capture) == CommandResult { stdout: expected }
+  })
+}
+
+test "a prompt hides the banner inside it, and one byte leaves several markers pending"
+    with scenarios {
+  with_tool(() => {
+    options = "-b U-Boot -p 'Unable to' -r 'U-Boot> '"
+    capture = "U-Boot\nU-Boot> reset\nU-Boot\nU"
+    expected = """
+      ATTEMPT       START         END       ELAPSED  OUTCOME             SEEN
+            1           0          21             -  ready               banner "U-Boot", ready "U-Boot> " at 7
+            2          21          29             -  still running       banner "U-Boot"
+
+      2 attempts in 29 bytes: 1 ready, 0 panicked, 0 reset before ready, 1 still running
+      pending: banner "U-Boot" at 28, cut off after 1 of its 6 bytes
+      pending: panic "Unable to" at 28, cut off after 1 of its 9 bytes
+      pending: ready "U-Boot> " at 28, cut off after 1 of its 8 bytes
+
+      """
+    expect run_command(options, input: capture) == CommandResult { stdout: expected }
+  })
+}
+
+test "a marker is shown with escapes, and a short option keeps its =" with scenarios {
+  with_tool(() => {
+    options =
+      shlex.join(["--banner", "\nBoot \"é\"", "--panic=---[ end", "-r=> ", "--hang", `C:\wait`])
+    capture = "x\r\nBoot \"é\"\r\n---[ end\r\nBoot \"é\"\r\nC:\\wait\r\n=> "
+    expected = """
+      ATTEMPT       START         END       ELAPSED  OUTCOME             SEEN
+            1           2          23             -  panicked            banner "\\nBoot \\"é\\"", panic "---[ end" at 14
+            2          23          47             -  ready               banner "\\nBoot \\"é\\"", hang "C:\\\\wait" at 35, ready "=> " at 44
+
+      2 attempts in 47 bytes: 1 ready, 1 panicked, 0 reset before ready, 0 still running (1 with a hang string)
+
+      """
+    expect run_command(options, input: capture) == CommandResult { stdout: expected }
+  })
+}
+
+test "times come from well-formed timestamps in the attempt's range, even a stale one"
+    with scenarios {
+  with_tool(() => {
+    options = "-b U-Boot -r login: -t"
+    capture = """
+      U-Boot [2024.01]
+      [1.250] a
+      [2.0000019] login:
+      [    7.000000] U-Boot
+      [                         1.000]
+      [                          9.000]
+      [3.0123456789]
+      [2.500000999] login:
+      U-Boot
+      [ 5000.000000] last crash
+      [    0.000000] Linux
+      [    9.000000] login:
+
+      """
+    expected = """
+      ATTEMPT       START         END       ELAPSED          TOOK  OUTCOME             SEEN
+            1           0          61     5.750000s     0.750001s  ready               banner "U-Boot", ready "login:" at 39
+            2          61         171     1.500000s     1.500000s  ready               banner "U-Boot", ready "login:" at 164
+            3         171         247     0.000000s     0.000000s  ready               banner "U-Boot", ready "login:" at 240
+
+      3 attempts in 247 bytes: 3 ready, 0 panicked, 0 reset before ready, 0 still running
+
+       REACHED  PANICKED     RESET   RUNNING       FASTEST          MEAN       SLOWEST        IN  STEP
+             3         0         0         0             -             -             -         -  banner
+             3         0         0         0     0.000000s     0.750000s     1.500000s         2  ready
+
+      """
+    expect run_command(options, input: capture) == CommandResult { stdout: expected }
+  })
+}
+
+test "an empty capture's table is saved in an empty PATH" with scenarios {
+  with_tool(() => {
+    write_file("table.txt", "")
+    write_file("empty.log", "")
+    expected = "0 attempts in 0 bytes: no banner was found\n"
+    expect run_command("-b U-Boot -t --save table.txt empty.log")
+      == CommandResult { stdout: expected }
+    expect read_file("table.txt") == expected
+  })
+}
+
+test "a write that stops the run is reported in place of the capture's error" with scenarios {
+  with_tool(() => {
+    is_saved = each(false, true)
+    save = if is_saved { "--save table.txt" } else { "" }
+    process = start_command("{marker_options} {save} -f night.log")
+    _ = tasks.sleep(2s)
+    write_file("night.log", "")
+    if is_saved { scenarios.main_host().set_disk_fault(:full) } else { process.close_output() }
+    expect process.wait_for_exit(1s) == 3
+    expect process.stderr()
+      == if is_saved { "bootsplit: {Mishap.full.message}\n" } else { closed_output }
+  })
+}
+
+test "standard output only has to be looked at for a regular file or a PATH" with scenarios {
+  with_tool(() => {
+    scenarios.main_host().edit_disk(disk => { disk.denied = ["/dev/stdout"] })
+    expect run_command(marker_options, input: night) == CommandResult { stdout: night_table }
+    expect run_command("{marker_options} {each("night.log", "--save table.txt")}", input: night)
+      == refusal(`"/dev/stdout": access is denied`)
+    expect read_file("table.txt") is none
   })
 }

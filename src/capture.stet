@@ -2,16 +2,12 @@
 import io
 import tasks
 
-// The next bytes under this name would be another capture's.
-pub type Changed =
-  | rewritten(Text)  // The file no longer holds what was read from it.
-  | replaced(Text)   // Another file has the name now.
-
-// A device gave some bytes and then reported an end. A serial port has none, so the rest was lost.
-pub data DeviceStopped { name: Text }
-
-// The capture is also standard output, so the table would spoil it and be read back as boots.
-pub data SameAsOutput { name: Text }
+// Why a capture can't be read to its end, apart from an `io.Error`. Each case holds its name.
+pub type CaptureError =
+  | also_output(Text)     // The table would spoil the capture, and be read back as boots.
+  | rewritten(Text)       // The file no longer holds what was read from it.
+  | replaced(Text)        // Another file has the name now.
+  | device_stopped(Text)  // A serial port has no end, so if it reports one, the rest was lost.
 
 const poll_interval = 200ms
 
@@ -94,7 +90,7 @@ fn follow_file<E>(path: Path, file: io.File, handle: fn([u8]) fails E) {
       is_replaced = names_another_file(path, file)
       bookmark.check(file)
       if file.size() > bookmark.at { bookmark.read_on(file, handle) }
-      if is_replaced { fail Changed.replaced(file.name) }
+      if is_replaced { fail CaptureError.replaced(file.name) }
     })
 
     if is_last_round { return }
@@ -114,14 +110,14 @@ fn refuse_if_unfit(name: Str, capture: io.Stat) {
 
   // Only a regular file is refused, since one terminal is often both the input and the output.
   if capture.kind is :file and io.stat("/dev/stdout") is some(out) and out.is_same_file(capture) {
-    fail SameAsOutput { name }
+    fail CaptureError.also_output(name)
   }
 }
 
 // Reads in order, until the input reports an end.
 fn read_stream<E>(take reader: io.Reader, is_device: Bool, handle: fn([u8]) fails E) {
   while reader.next() is some(chunk) { handle(chunk) }
-  if is_device and reader.position() > 0 { fail DeviceStopped { name: reader.name } }
+  if is_device and reader.position() > 0 { fail CaptureError.device_stopped(reader.name) }
 }
 
 // Reads up to the size that the file has now.
@@ -139,11 +135,11 @@ fn Bookmark.read_on<E>(edit self, file: io.File, handle: fn([u8]) fails E) {
 
 fn Bookmark.check(self, file: io.File) {
   if file.read_exact(@at - @recent.size, @recent.size) != @recent {
-    fail Changed.rewritten(file.name)
+    fail CaptureError.rewritten(file.name)
   }
 }
 
 // A Reader says that a file is busy when it finds that the file has got shorter.
 fn next_chunk(edit reader: io.Reader) -> List<u8>? {
-  reader.next() catch io.Error { reason: :busy, .. } { fail Changed.rewritten(reader.name) }
+  reader.next() catch io.Error { reason: :busy, .. } { fail CaptureError.rewritten(reader.name) }
 }

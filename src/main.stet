@@ -9,11 +9,11 @@ import io
 import sockets
 import system
 import tasks
-import ./capture { Capture }
+import ./capture { Capture, CaptureError }
 import ./markers { Kind, Marker, Markers }
 import ./pipeline { Pipeline }
 import ./report
-import ./table_file { TableFile }
+import ./table_file { TableFile, TableLost, UnfitPath }
 
 // A marker as std/cli gives it, with any bytes that aren't UTF-8 escaped.
 type Argument = Text where system.raw_name_bytes(it).size > 0, "can't be empty"
@@ -220,12 +220,12 @@ fn create_saved(options: Options, input: Capture) -> TableFile? {
   tasks.uncanceled(forever, () => table_file.create(path, input.stat(), output)) catch e {
     fail match e {
       io.Error(error) => Failure.write_failed("the table can't be saved: {error}")
-      table_file.SameAsCapture(file) =>
-        Failure.bad_save("--save \"{file.name}\": it's the same file as the capture")
-      table_file.SameAsOutput(file) =>
-        Failure.bad_save("--save \"{file.name}\": it's the same file as standard output")
-      table_file.NotATable(file) =>
-        Failure.bad_save("--save \"{file.name}\": it isn't a table, so it was left as it is")
+      UnfitPath(:same_as_capture(name)) =>
+        Failure.bad_save("--save \"{name}\": it's the same file as the capture")
+      UnfitPath(:same_as_stdout(name)) =>
+        Failure.bad_save("--save \"{name}\": it's the same file as standard output")
+      UnfitPath(:not_a_table(name)) =>
+        Failure.bad_save("--save \"{name}\": it isn't a table, so it was left as it is")
     }
   }
 }
@@ -237,7 +237,7 @@ fn close_saved(take saved: TableFile?) {
   file.close() catch e {
     fail Failure.write_failed(match e {
       io.Error(error) => incomplete(error)
-      table_file.Changed(lost) => "\"{lost.name}\": it was changed while the table was being saved"
+      TableLost(lost) => "\"{lost.name}\": it was changed while the table was being saved"
     })
   }
 }
@@ -246,13 +246,23 @@ fn open_capture(options: Options) -> Capture {
   capture.open(options.file?.path()) catch e {
     fail Failure.read_failed(match e {
       io.Error(error) => read_problem(error)
-      capture.SameAsOutput(file) => "\"{file.name}\": it's the same file as standard output"
+      CaptureError(error) => capture_problem(error)
     })
   }
 }
 
 fn read_problem(error: io.Error) -> Text {
   if error.reason is :canceled { "interrupted before the capture ended" } else { "{error}" }
+}
+
+fn capture_problem(error: CaptureError) -> Text {
+  match error {
+    :also_output(name) => "\"{name}\": it's the same file as standard output"
+    :rewritten(name) => "\"{name}\": it was cut or rewritten while it was being read"
+    :replaced(name) => "\"{name}\": it was replaced while it was being followed"
+    :device_stopped(name) => "\"{name}\": the device stopped giving input, "
+      + "and a serial port needs `stty raw -echo` first"
+  }
 }
 
 fn read_capture<E>(take input: Capture, options: Options, handle: fn([u8]) fails E) {
@@ -313,12 +323,7 @@ fn run(options: Options) {
     read_capture(input, options, chunk => print_rows(edit pipeline, chunk, edit output)) catch e {
       problem = match e {
         io.Error(error) => read_problem(error)
-        capture.Changed(:rewritten(name)) =>
-          "\"{name}\": it was cut or rewritten while it was being read"
-        capture.Changed(:replaced(name)) =>
-          "\"{name}\": it was replaced while it was being followed"
-        capture.DeviceStopped(device) => "\"{device.name}\": the device stopped giving input, "
-          + "and a serial port needs `stty raw -echo` first"
+        CaptureError(error) => capture_problem(error)
         Failure(failure) => fail failure
       }
     }

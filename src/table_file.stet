@@ -2,17 +2,14 @@
 import file_changes
 import io
 
-// Writing to the file would spoil the capture, and the rows would be read back as boots.
-pub data SameAsCapture { name: Text }
-
-// Each row would be written to the file twice.
-pub data SameAsOutput { name: Text }
-
-// The file has something else in it, such as a capture that was named as PATH by mistake.
-pub data NotATable { name: Text }
+// Why a file mustn't be emptied for the table. Each case holds its name.
+pub type UnfitPath =
+  | same_as_capture(Text)  // The table would spoil the capture, and be read back as boots.
+  | same_as_stdout(Text)   // Each row would be written to the file twice.
+  | not_a_table(Text)      // It may be a capture that was named as PATH by mistake.
 
 // The path no longer leads to what was added, as when a second run has emptied the file.
-pub data Changed { name: Text }
+pub data TableLost { name: Text }
 
 // A table begins with its heading, or with its totals if it has no rows.
 const heading_start = "ATTEMPT       START"
@@ -65,18 +62,18 @@ pub fn create(path: Path, capture: io.Stat?, output: io.Stat?) -> TableFile {
 
   if io.stat(path) is some(existing) {
     if capture is some(read) and read.is_same_file(existing) {
-      fail SameAsCapture { name: path.display() }
+      fail UnfitPath.same_as_capture(path.display())
     }
 
     // A terminal or /dev/null may be shared with the output, since it doesn't keep what's written.
     if existing.kind is not :char_device
         and output is some(written)
         and written.is_same_file(existing) {
-      fail SameAsOutput { name: path.display() }
+      fail UnfitPath.same_as_stdout(path.display())
     }
 
     if existing.kind is :file and not is_empty_or_table(path) {
-      fail NotATable { name: path.display() }
+      fail UnfitPath.not_a_table(path.display())
     }
   }
 
@@ -110,7 +107,7 @@ pub fn TableFile.close(take self) {
   opened = @file.stat()
   is_kept = opened.kind is not :file
     or (io.stat(@path) is some(named) and named.is_same_file(opened) and named.size == @size)
-  if not is_kept { fail Changed { name: @file.name } }
+  if not is_kept { fail TableLost { name: @file.name } }
 
   @file.close()  // Some network disks report a failed write only now.
 }

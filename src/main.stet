@@ -12,7 +12,7 @@ import tasks
 import ./capture { Capture, CaptureError }
 import ./markers { Kind, Marker, Markers }
 import ./pipeline { Pipeline }
-import ./report
+import ./problems { Problem, Problems }
 import ./table_file { TableFile, TableLost, UnfitPath }
 
 // A marker as std/cli gives it, with any bytes that aren't UTF-8 escaped.
@@ -47,16 +47,8 @@ Options is cli.Cli {
   save as "--save PATH"
 }
 
-// The ways that a run can fail. Each one holds the message for the user.
-type Failure =
-  | bad_markers(Text)
-  | bad_save(Text)
-  | read_failed(Text)
-  | write_failed(Text)
-  | print_failed(List<Text>)  // The run went on saving, so there may be other messages too.
-
 // Where the table goes. If it's being saved, a failure to print ends only the printing.
-data Output { saved: TableFile?, print_problem: Text? = none }
+data Output { saved: TableFile?, print_problem: Problem? = none }
 
 spec fn Options.texts_of(self, kind: Kind) -> [Argument] {
   match kind {
@@ -124,15 +116,12 @@ fn markers_from(options: Options) -> Markers {
   }
 
   Markers.new(given) catch e {
-    fail Failure.bad_markers(match e {
-      markers.Conflict(both) =>
-        "{report.label(both.first)} is also a {both.second.kind.name} string"
-      markers.TooLarge(_) => "the markers are too long to search for"
-    })
+    fail match e {
+      markers.Conflict(both) => problems.conflicting_markers(both)
+      markers.TooLarge(_) => problems.oversized_markers()
+    }
   }
 }
-
-fn incomplete(error: io.Error) -> Text { "the table is incomplete: {error}" }
 
 // All that has been written to the saved file, if there is one.
 spec fn contents(saved: TableFile?) -> List<u8>? {
@@ -169,10 +158,10 @@ fn print(text: Str, edit output: Output) {
     if output.print_problem is not none { return }
     io.write_stdout(text) catch e {
       if output.saved is none { fail e }
-      output.print_problem = incomplete(e)
+      output.print_problem = problems.incomplete_table(e)
     }
   }) catch e {
-    fail Failure.write_failed(incomplete(e))
+    fail problems.incomplete_table(e)
   }
 }
 
@@ -216,16 +205,11 @@ fn create_saved(options: Options, input: Capture) -> TableFile? {
   }
 
   path = (try options.save).path()
-  output = io.stat("/dev/stdout") catch e { fail Failure.bad_save("{e}") }
+  output = io.stat("/dev/stdout") catch e { fail problems.unknown_stdout(e) }
   tasks.uncanceled(forever, () => table_file.create(path, input.stat(), output)) catch e {
     fail match e {
-      io.Error(error) => Failure.write_failed("the table can't be saved: {error}")
-      UnfitPath(:same_as_capture(name)) =>
-        Failure.bad_save("--save \"{name}\": it's the same file as the capture")
-      UnfitPath(:same_as_stdout(name)) =>
-        Failure.bad_save("--save \"{name}\": it's the same file as standard output")
-      UnfitPath(:not_a_table(name)) =>
-        Failure.bad_save("--save \"{name}\": it isn't a table, so it was left as it is")
+      io.Error(error) => problems.unwritable_path(error)
+      UnfitPath(reason) => problems.unfit_path(reason)
     }
   }
 }
@@ -235,41 +219,41 @@ fn close_saved(take saved: TableFile?) {
 
   file = take saved else return
   file.close() catch e {
-    fail Failure.write_failed(match e {
-      io.Error(error) => incomplete(error)
-      TableLost(lost) => "\"{lost.name}\": it was changed while the table was being saved"
-    })
+    fail match e {
+      io.Error(error) => problems.incomplete_table(error)
+      TableLost(lost) => problems.lost_table(lost)
+    }
   }
 }
 
 fn open_capture(options: Options) -> Capture {
   capture.open(options.file?.path()) catch e {
-    fail Failure.read_failed(match e {
-      io.Error(error) => read_problem(error)
-      CaptureError(error) => capture_problem(error)
-    })
+    fail match e {
+      io.Error(error) => problems.unreadable_capture(error)
+      CaptureError(error) => problems.bad_capture(error)
+    }
   }
 }
 
-fn read_problem(error: io.Error) -> Text {
-  if error.reason is :canceled { "interrupted before the capture ended" } else { "{error}" }
-}
-
-fn capture_problem(error: CaptureError) -> Text {
-  match error {
-    :also_output(name) => "\"{name}\": it's the same file as standard output"
-    :rewritten(name) => "\"{name}\": it was cut or rewritten while it was being read"
-    :replaced(name) => "\"{name}\": it was replaced while it was being followed"
-    :device_stopped(name) => "\"{name}\": the device stopped giving input, "
-      + "and a serial port needs `stty raw -echo` first"
+// Returns what ended the reading early, if anything did. It only fails if `handle` does.
+fn read_capture(take input: Capture, options: Options, handle: fn([u8]) fails Problem) -> Problem? {
+  claim if succeeds {
+    (result is none) == (Capture.follow returned _ or Capture.read returned _)
   }
+
+  (if options.follow { input.follow(handle) } else { input.read(handle) }) catch e {
+    return match e {
+      io.Error(error) => problems.unreadable_capture(error)
+      CaptureError(error) => problems.bad_capture(error)
+      Problem(problem) => fail problem
+    }
+  }
+
+  none
 }
 
-fn read_capture<E>(take input: Capture, options: Options, handle: fn([u8]) fails E) {
-  if options.follow { input.follow(handle) } else { input.read(handle) }
-}
-
-fn run(options: Options) {
+// It fails if the run can't begin, and otherwise returns whatever went wrong after that.
+fn run(options: Options) -> Problems {
   claim before Pipeline.new(markers, is_timed) {
     options.lists(markers.list)
       and options.orders(markers.list)
@@ -295,12 +279,12 @@ fn run(options: Options) {
     or create_saved failed _
     or print_rows failed _
 
-  // It only succeeds if the whole capture was read and the whole table was written.
-  claim if succeeds {
-    read_capture returned _ and print_rest returned _ and close_saved returned _
+  // It only finds no problem if the whole capture was read and the whole table was written.
+  claim if succeeds and result.is_empty() {
+    read_capture returned none and print_rest returned _ and close_saved returned _
   }
 
-  claim if succeeds {
+  claim if succeeds and result.is_empty() {
     every print_rest(_, output) returned _ { output.print_problem is none }
   }
 
@@ -318,51 +302,31 @@ fn run(options: Options) {
   var pipeline = Pipeline.new(markers_from(options), is_timed)
   input = open_capture(options)
   var output = Output { saved: create_saved(options, input) }
-  var problem: Text? = none, write_problem: Text? = none
+  var found = Problems {}
   {
-    read_capture(input, options, chunk => print_rows(edit pipeline, chunk, edit output)) catch e {
-      problem = match e {
-        io.Error(error) => read_problem(error)
-        CaptureError(error) => capture_problem(error)
-        Failure(failure) => fail failure
-      }
-    }
+    found.reading =
+      read_capture(input, options, chunk => print_rows(edit pipeline, chunk, edit output))
 
     // If reading stops early, as when a serial port is unplugged, what was read is still reported.
-    if problem is none or not pipeline.is_empty() { print_rest(pipeline, edit output) }
+    if found.reading is none or not pipeline.is_empty() { print_rest(pipeline, edit output) }
     close_saved(take output.saved)
-  } catch :write_failed(message) {
-    write_problem = message
+  } catch problem {
+    found.writing = problem
   }
 
-  if output.print_problem is some(first) {
-    fail Failure.print_failed([some(first), problem, write_problem].filter_map(message => message))
-  }
-
-  if write_problem is some(message) { fail Failure.write_failed(message) }
-  if problem is some(message) { fail Failure.read_failed(message) }
+  Problems { ..found, printing: output.print_problem }
 }
 
-// Prints the message on standard error, with any control characters escaped, and returns the code.
-fn report_error(exit_code: u8, message: Str) -> u8 {
-  io.report(exit_code, "bootsplit: {system.unquoted_line(message)}")
-}
-
+// Prints the messages on standard error, with any control characters escaped.
 fn run_to_exit_code(options: Options) -> u8 {
-  claim (result == 0) == (run returned _)
+  claim (result == 0) == any run(_) returned found { found.is_empty() }
 
-  run(options) catch failure {
-    return match failure {
-      :bad_markers(message) | :bad_save(message) | :read_failed(message) => report_error(2, message)
-      :write_failed(message) => report_error(3, message)
-      :print_failed(messages) => {
-        for message in messages { _ = report_error(3, message) }
-        3
-      }
-    }
+  reported = run(options).reported() catch problem { [problem] }
+  for problem in reported {
+    Log.line("bootsplit: {system.unquoted_line(problem.message)}")
   }
 
-  0
+  reported.first()?.cause.exit_code else 0
 }
 
 fn main() -> u8 {

@@ -639,7 +639,8 @@ test "a read that fails after any byte finishes the table for the bytes before i
   }
 
   with Stdin = UnpluggedInput { input: received } {
-    expect run(options) fails :read_failed(`"standard input": the system reported an error`)
+    expect run(options).reported()
+      == [Problem { cause: :input, message: `"standard input": the system reported an error` }]
   }
 
   expect Stdout.out.utf8() == model.output(night_markers, received, has_times_option: times)

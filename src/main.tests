@@ -6,6 +6,7 @@ import unix
 import server/scenarios {
   becomes_true, CommandResult, read_file, run_command, start_command, write_file,
 }
+import ./markers { Marker }
 import ./model
 import ./samples
 

@@ -8,117 +8,36 @@ import cli
 import io
 import sockets
 import system
-import tasks
 import ./capture { Capture, CaptureError }
 import ./command_line { Options, markers_from }
+import ./output { Output }
 import ./pipeline { Pipeline }
 import ./problems { Problem, Problems }
-import ./table_file { TableFile, TableLost, UnfitPath }
-
-// Where the table goes. If it's being saved, a failure to print ends only the printing.
-data Output { saved: TableFile?, print_problem: Problem? = none }
-
-// All that has been written to the saved file, if there is one.
-spec fn contents(saved: TableFile?) -> List<u8>? {
-  if saved is some(file) { some(file.added) } else { none }
-}
-
-spec fn extended(before: List<u8>?, text: [u8]) -> List<u8>? {
-  if before is some(bytes) { some(bytes + text) } else { none }
-}
-
-// A row is printed even after a signal, since the splitter won't return its attempt again.
-fn print(text: Str, edit output: Output) {
-  claim if succeeds and output.print_problem is none { io.printed() == text.bytes }
-  claim if succeeds {
-    contents(output.saved) == extended(contents(old output.saved), text.bytes)
-  }
-
-  // Text is saved before it's printed, and then only a failure to save it stops the run.
-  claim before io.write_stdout(_) { (old output.saved) is none or TableFile.add returned _ }
-  claim if (old output.saved) is not none { fails == (TableFile.add failed _) }
-
-  // A failure to print is never overlooked or forgotten, and nothing is printed after one.
-  claim if succeeds {
-    (output.print_problem is not none)
-      == ((old output.print_problem) is not none or io.write_stdout failed _)
-  }
-
-  claim if succeeds and (old output.saved) is none { io.write_stdout never failed _ }
-  claim before io.write_stdout(_) { (old output.print_problem) is none }
-
-  if text.is_empty() { return }
-  tasks.uncanceled(forever, () => {
-    if edit output.saved is some(file) { file.add(text) }
-    if output.print_problem is not none { return }
-    io.write_stdout(text) catch e {
-      if output.saved is none { fail e }
-      output.print_problem = problems.incomplete_table(e)
-    }
-  }) catch e {
-    fail problems.incomplete_table(e)
-  }
-}
+import ./table_file { TableFile }
 
 fn print_rows(edit pipeline: Pipeline, chunk: [u8], edit output: Output) {
   claim pipeline.splitter.pushed == old pipeline.splitter.pushed + chunk
   claim if succeeds {
     any Pipeline.push(_, _) returned rows {
       pipeline.written == old pipeline.written + rows.bytes
-        and contents(output.saved) == extended(contents(old output.saved), rows.bytes)
+        and output.saved_bytes() == (old output).saved_bytes_with(rows.bytes)
         and if output.print_problem is none { io.printed() == rows.bytes }
     }
   }
 
-  print(pipeline.push(chunk), edit output)
+  output.write(pipeline.push(chunk))
 }
 
 fn print_rest(take pipeline: Pipeline, edit output: Output) {
   claim if succeeds {
     any Pipeline.finish(_) returned rest {
       (old pipeline).is_completed_by(rest.bytes)
-        and contents(output.saved) == extended(contents(old output.saved), rest.bytes)
+        and output.saved_bytes() == (old output).saved_bytes_with(rest.bytes)
         and if output.print_problem is none { io.printed() == rest.bytes }
     }
   }
 
-  print(pipeline.finish(), edit output)
-}
-
-// Even after a signal, the file is needed for the end of the table.
-fn create_saved(options: Options, input: Capture) -> TableFile? {
-  claim if succeeds {
-    contents(result) == if options.save is none { none } else { some([]) }
-  }
-
-  claim before table_file.create(path, capture, output) {
-    options.save is some(named)
-      and path == named.path()
-      and capture == input.stat()
-      and last io.stat(_) returned found
-      and found == output
-  }
-
-  path = (try options.save).path()
-  output = io.stat("/dev/stdout") catch e { fail problems.unknown_stdout(e) }
-  tasks.uncanceled(forever, () => table_file.create(path, input.stat(), output)) catch e {
-    fail match e {
-      io.Error(error) => problems.unwritable_path(error)
-      UnfitPath(reason) => problems.unfit_path(reason)
-    }
-  }
-}
-
-fn close_saved(take saved: TableFile?) {
-  claim if succeeds { (old saved) is none or TableFile.close returned _ }
-
-  file = take saved else return
-  file.close() catch e {
-    fail match e {
-      io.Error(error) => problems.incomplete_table(error)
-      TableLost(lost) => problems.lost_table(lost)
-    }
-  }
+  output.write(pipeline.finish())
 }
 
 fn open_capture(options: Options) -> Capture {
@@ -171,12 +90,12 @@ fn run(options: Options) -> Problems {
     or last Pipeline.is_empty returned true
     or markers_from failed _
     or open_capture failed _
-    or create_saved failed _
+    or Output.open failed _
     or print_rows failed _
 
   // It only finds no problem if the whole capture was read and the whole table was written.
   claim if succeeds and result.is_empty() {
-    read_capture returned none and print_rest returned _ and close_saved returned _
+    read_capture returned none and print_rest returned _ and Output.close returned _
   }
 
   claim if succeeds and result.is_empty() {
@@ -196,7 +115,7 @@ fn run(options: Options) -> Problems {
   is_timed = options.times or not options.stages.is_empty()
   var pipeline = Pipeline.new(markers_from(options), is_timed)
   input = open_capture(options)
-  var output = Output { saved: create_saved(options, input) }
+  var output = Output.open(options, input)
   var found = Problems {}
   {
     found.reading =
@@ -204,7 +123,7 @@ fn run(options: Options) -> Problems {
 
     // If reading stops early, as when a serial port is unplugged, what was read is still reported.
     if found.reading is none or not pipeline.is_empty() { print_rest(pipeline, edit output) }
-    close_saved(take output.saved)
+    output.close()
   } catch problem {
     found.writing = problem
   }

@@ -42,9 +42,9 @@ data Reading { bytes: List<u8> = [], has_failed: Bool = false }
 fn read_slowly(follow_for: Duration?) -> Reading {
   var reading = Reading {}
   (if follow_for is some(duration) {
-    tasks.limit_waits(duration, () => open("live.log").follow(chunk => reading.add_slowly(chunk)))
+    tasks.limit_waits(duration, () => reading.add_slowly(open("live.log").chunks(true)))
   } else {
-    open("live.log").read(chunk => reading.add_slowly(chunk))
+    reading.add_slowly(open("live.log").chunks(false))
   }) catch _ {
     reading.has_failed = true
   }
@@ -52,9 +52,11 @@ fn read_slowly(follow_for: Duration?) -> Reading {
   reading
 }
 
-fn Reading.add_slowly(edit self, chunk: [u8]) {
-  @bytes.extend(chunk)
-  _ = tasks.sleep(70ms)
+fn Reading.add_slowly(edit self, take chunks: Chunks) {
+  while chunks.next() is some(chunk) {
+    @bytes.extend(chunk)
+    _ = tasks.uncanceled(forever, () => tasks.sleep(70ms))
+  }
 }
 
 test "however a file changes as it's read, two captures are never mixed" (drawn: List<Change>) {

@@ -8,7 +8,7 @@ import cli
 import io
 import sockets
 import system
-import ./capture { Capture, CaptureError }
+import ./capture { Capture, CaptureError, Chunks }
 import ./command_line { Options, markers_from }
 import ./output { Output }
 import ./pipeline { Pipeline }
@@ -49,21 +49,45 @@ fn open_capture(options: Options) -> Capture {
   }
 }
 
-// Returns what ended the reading early, if anything did. It only fails if `handle` does.
-fn read_capture(take input: Capture, options: Options, handle: fn([u8]) fails Problem) -> Problem? {
-  claim if succeeds {
-    (result is none) == (Capture.follow returned _ or Capture.read returned _)
-  }
-
-  (if options.follow { input.follow(handle) } else { input.read(handle) }) catch e {
-    return match e {
+fn read_chunk(edit chunks: Chunks) -> List<u8>? {
+  chunks.next() catch e {
+    fail match e {
       io.Error(error) => problems.unreadable_capture(error)
       CaptureError(error) => problems.bad_capture(error)
-      Problem(problem) => fail problem
     }
   }
+}
 
-  none
+// Returns what ended the reading early, if anything did. It only fails if a write stops the run.
+fn read_and_print(
+  take input: Capture,
+  options: Options,
+  edit pipeline: Pipeline,
+  edit output: Output,
+) -> Problem? {
+  claim fails == (print_rows failed _)
+  claim before print_rows(_, _, _) { print_rows never failed _ }
+  claim if succeeds and result is none {
+    last Chunks.next returned none and Chunks.next never failed _
+  }
+
+  // Following a file only succeeds if it looked at the name, and never found another file there.
+  spec followed_path = (old input).path_to_follow(options.follow)
+  claim before capture.names_another_file(looked_at, _) { looked_at == followed_path }
+  claim if succeeds and result is none and followed_path is not none {
+    capture.names_another_file returned false and capture.names_another_file never returned true
+  }
+
+  var chunks = input.chunks(options.follow)
+  loop {
+    invariant print_rows never failed _ and Chunks.next never failed _
+    invariant chunks.followed_path() == followed_path
+      and capture.is_noted(:none_yet, chunks.last_look())
+
+    next = read_chunk(edit chunks) catch problem { return problem }
+    chunk = next else return none
+    print_rows(edit pipeline, chunk, edit output)
+  }
 }
 
 // It fails if the run can't begin, and otherwise returns whatever went wrong after that.
@@ -95,7 +119,7 @@ fn run(options: Options) -> Problems {
 
   // It only finds no problem if the whole capture was read and the whole table was written.
   claim if succeeds and result.is_empty() {
-    read_capture returned none and print_rest returned _ and Output.close returned _
+    read_and_print returned none and print_rest returned _ and Output.close returned _
   }
 
   claim if succeeds and result.is_empty() {
@@ -109,7 +133,7 @@ fn run(options: Options) -> Problems {
   claim if options.save is none { table_file.create never called }
 
   claim before table_file.create(_, _, _) {
-    markers_from returned _ and open_capture returned _ and read_capture never called
+    markers_from returned _ and open_capture returned _ and read_and_print never called
   }
 
   is_timed = options.times or not options.stages.is_empty()
@@ -118,8 +142,7 @@ fn run(options: Options) -> Problems {
   var output = Output.open(options, input)
   var found = Problems {}
   {
-    found.reading =
-      read_capture(input, options, chunk => print_rows(edit pipeline, chunk, edit output))
+    found.reading = read_and_print(input, options, edit pipeline, edit output)
 
     // If reading stops early, as when a serial port is unplugged, what was read is still reported.
     if found.reading is none or not pipeline.is_empty() { print_rest(pipeline, edit output) }

@@ -71,6 +71,13 @@ fn read_and_print(
     last Chunks.next returned none and Chunks.next never failed _
   }
 
+  // The output remembers any failure to print, so nothing is printed after one.
+  spec was_printing = (old output).print_problem is none
+  claim before io.write_stdout(_) { was_printing and io.write_stdout never failed _ }
+  claim if succeeds and output.print_problem is none {
+    was_printing and io.write_stdout never failed _
+  }
+
   // Following a file only succeeds if it looked at the name, and never found another file there.
   spec followed_path = (old input).path_to_follow(options.follow)
   claim before capture.names_another_file(looked_at, _) { looked_at == followed_path }
@@ -81,6 +88,7 @@ fn read_and_print(
   var chunks = input.chunks(options.follow)
   loop {
     invariant print_rows never failed _ and Chunks.next never failed _
+    invariant if output.print_problem is none { was_printing and io.write_stdout never failed _ }
     invariant chunks.followed_path() == followed_path
       and capture.is_noted(:none_yet, chunks.last_look())
 
@@ -108,6 +116,10 @@ fn run(options: Options) -> Problems {
   claim before print_rows(_, _, _) { print_rest never called and print_rows never failed _ }
   claim before print_rest(_, _) { print_rows never failed _ }
   claim print_rest.calls.size <= 1
+
+  // Once standard output has failed, nothing more is printed, and the run doesn't succeed.
+  claim before io.write_stdout(_) { io.write_stdout never failed _ }
+  claim if succeeds and result.is_empty() { io.write_stdout never failed _ }
 
   // However reading ends, the table of any bytes is finished, unless it can't be written.
   claim print_rest called

@@ -68,7 +68,11 @@ pub fn Output.write(edit self, text: Str) {
   }
 
   claim if succeeds and (old @saved) is none { io.write_stdout never failed _ }
-  claim before io.write_stdout(_) { (old @print_problem) is none }
+  claim before io.write_stdout(_) {
+    (old @print_problem) is none and io.write_stdout never called
+  }
+
+  claim never uses Stdout except [io.write_stdout]
 
   if text.is_empty() { return }
 

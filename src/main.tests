@@ -1,4 +1,5 @@
 // These tests run the real main on a simulated machine.
+import io
 import shlex
 import sim
 import tasks
@@ -8,6 +9,7 @@ import server/scenarios {
 }
 import ./markers { Marker }
 import ./model
+import ./problems { Problem }
 import ./samples
 
 const marker_options = "-b U-Boot -p Oops --hang lockup -r login:"
@@ -640,7 +642,7 @@ test "a read that fails after any byte finishes the table for the bytes before i
   }
 
   with Stdin = UnpluggedInput { input: received } {
-    expect run(options).reported()
+    expect job.run(options).reported()
       == [Problem { cause: :input, message: `"standard input": the system reported an error` }]
   }
 

@@ -1,6 +1,7 @@
 // Reads the capture, a chunk at a time.
 import io
 import tasks
+import ./stdout
 
 // Why a capture can't be read to its end, apart from an `io.Error`. Each case holds its name.
 pub type CaptureError =
@@ -198,7 +199,7 @@ fn refuse_if_unfit(name: Str, capture: io.Stat) {
   if capture.kind is :folder { fail io.Error { path: name, reason: :is_folder } }
 
   // Only a regular file is refused, since one terminal is often both the input and the output.
-  if capture.kind is :file and io.stat("/dev/stdout") is some(out) and out.is_same_file(capture) {
+  if capture.kind is :file and stdout.stat() is some(out) and out.is_same_file(capture) {
     fail CaptureError.also_output(name)
   }
 }

@@ -4,6 +4,7 @@ import tasks
 import ./capture { Capture }
 import ./command_line { Options }
 import ./problems { Problem }
+import ./stdout
 import ./table_file { TableFile, TableLost, UnfitPath }
 
 pub type Output {
@@ -32,12 +33,12 @@ pub fn Output.open(options: Options, input: Capture) -> Output {
     options.save is some(named)
       and path == named.path()
       and capture_stat == input.stat()
-      and last io.stat(_) returned found
+      and last stdout.stat returned found
       and found == stdout_stat
   }
 
   path = options.save?.path() else return Output { saved: none }
-  stdout_stat = io.stat("/dev/stdout") catch e { fail problems.unknown_stdout(e) }
+  stdout_stat = stdout.stat() catch e { fail problems.unknown_stdout(e) }
 
   // Even after a signal, the file is needed for the end of the table.
   saved = tasks.uncanceled(

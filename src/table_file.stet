@@ -35,7 +35,7 @@ spec fn is_expendable(contents: [u8]) -> Bool {
 }
 
 // Creates or empties the file, as a shell's `>` does.
-pub fn create(path: Path, capture: io.Stat?, output: io.Stat?) -> TableFile {
+pub fn create(path: Path, capture: io.Stat?, stdout: io.Stat?) -> TableFile {
   claim if succeeds { result.added.size == 0 and file_changes.create returned _ }
 
   // What's emptied has just been looked at, and isn't the capture, whatever kind of file that
@@ -45,7 +45,7 @@ pub fn create(path: Path, capture: io.Stat?, output: io.Stat?) -> TableFile {
       and last io.stat(seen) returned found
       and seen == path
       and if found is some(file) {
-        not is_also(file, capture) and (file.kind is :char_device or not is_also(file, output))
+        not is_also(file, capture) and (file.kind is :char_device or not is_also(file, stdout))
       }
   }
 
@@ -67,7 +67,7 @@ pub fn create(path: Path, capture: io.Stat?, output: io.Stat?) -> TableFile {
 
     // A terminal or /dev/null may be shared with the output, since it doesn't keep what's written.
     if existing.kind is not :char_device
-        and output is some(written)
+        and stdout is some(written)
         and written.is_same_file(existing) {
       fail UnfitPath.same_as_stdout(path.display())
     }

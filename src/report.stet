@@ -8,6 +8,11 @@ import ./splitter { Ending, Pending }
 import ./summary { Step, Summary, Tally }
 import ./timestamps { Micros }
 
+// A table begins with its heading, or with its totals if it has no rows. `--save` knows last
+// night's table by these, so it would refuse every table that was saved before one of them changed.
+pub const heading_start = "ATTEMPT       START"
+pub const empty_table_start = totals_start(0)
+
 const summary_heading = " REACHED  PANICKED     RESET   RUNNING       FASTEST          MEAN       SLOWEST        IN  STEP\n"
 
 pub type Report {
@@ -83,7 +88,7 @@ pub fn Report.finish(edit self, ending: Ending) -> Text {
 
   var out = @rows(ending.attempts)
   if @attempts > 0 { out.add("\n") }
-  out.add("{@attempts.with_noun("attempt", "attempts")} in ")
+  out.add(totals_start(@attempts))
   out.add("{ending.capture_size.with_noun("byte", "bytes")}: {@totals()}\n")
   for pending in ending.pending { out.add(pending_line(pending, ending.capture_size)) }
   if @is_timed and @attempts > 0 { out.add(@summary_text()) }
@@ -94,7 +99,7 @@ fn heading(is_timed: Bool) -> Text {
   claim result.bytes == layout.heading(is_timed)
 
   took = if is_timed { "        TOOK  " } else { "" }
-  "ATTEMPT       START         END       ELAPSED  {took}OUTCOME             SEEN\n"
+  "{heading_start}         END       ELAPSED  {took}OUTCOME             SEEN\n"
 }
 
 fn Report.add_row(self, attempt: Attempt, edit out: Text) {
@@ -154,6 +159,10 @@ pub fn strings_in_order(attempt: Attempt) -> List<Sighting> {
   boot = attempt.boot
   strings = [boot.panic, boot.hang, boot.ready, boot.stages.furthest()].filter_map(seen => seen)
   strings.sorted_by(seen => seen.start)
+}
+
+fn totals_start(attempt_count: Size) -> Text {
+  "{attempt_count.with_noun("attempt", "attempts")} in "
 }
 
 fn Report.totals(self) -> Text {

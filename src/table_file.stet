@@ -1,6 +1,7 @@
 // The file that `--save` keeps a copy of the table in.
 import file_changes
 import io
+import ./report { empty_table_start, heading_start }
 
 // Why a file mustn't be emptied for the table. Each case holds its name.
 pub type UnfitPath =
@@ -10,10 +11,6 @@ pub type UnfitPath =
 
 // The path no longer leads to what was added, as when a second run has emptied the file.
 pub data TableLost { name: Text }
-
-// A table begins with its heading, or with its totals if it has no rows.
-const heading_start = "ATTEMPT       START"
-const totals_start = "0 attempts in "
 
 pub type TableFile {
   path: Path,
@@ -27,7 +24,8 @@ spec fn is_also(file: io.Stat, other: io.Stat?) -> Bool {
   other is some(known) and known.device == file.device and known.inode == file.inode
 }
 
-// Only these may be lost to a new table: nothing, or what begins as a table does.
+// Only these may be lost to a new table: nothing, or what begins as a table does. The beginnings
+// are written out again here, so that this can judge the report's.
 spec fn is_expendable(contents: [u8]) -> Bool {
   contents.size == 0
     or appears_at(contents, "ATTEMPT       START", 0)
@@ -87,10 +85,10 @@ fn is_empty_or_table(path: Path) -> Bool {
     if succeeds and io.holds(path.display(), contents) { result == is_expendable(contents) }
   }
 
-  var buffer = List.filled(heading_start.size, u8(0))
+  var buffer = List.filled(max(heading_start.size, empty_table_start.size), u8(0))
   size = io.open(path).read_at(0, edit buffer)
   start = buffer[..size]
-  start.is_empty() or start.starts_with(heading_start) or start.starts_with(totals_start)
+  start.is_empty() or start.starts_with(heading_start) or start.starts_with(empty_table_start)
 }
 
 // The text isn't buffered, so other programs see it at once.

@@ -69,6 +69,13 @@ pub table Outcome | label: Str {
   running         | "still running"
 }
 
+// A count for each outcome, at `Int(outcome)`.
+pub type OutcomeCounts = [Size; outcome_kinds]
+
+const outcome_kinds = Outcome.all.size
+
+pub const no_outcomes: OutcomeCounts = [0; outcome_kinds]
+
 pub fn Attempt.start(self) -> Size { @boot.banner.start }
 
 pub fn Attempt.outcome(self) -> Outcome {

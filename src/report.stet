@@ -1,6 +1,6 @@
 // The table of attempts, its totals and its summary. Columns have fixed widths, so that each row
 // can be printed as soon as its attempt ends.
-import ./attempts { Attempt, Outcome, Sighting }
+import ./attempts { Attempt, Outcome, OutcomeCounts, Sighting, no_outcomes }
 import ./figures
 import ./layout
 import ./markers { Marker }
@@ -18,9 +18,9 @@ const summary_heading = " REACHED  PANICKED     RESET   RUNNING       FASTEST   
 pub type Report {
   labels: List<Text>,  // This has each marker as it's printed.
   pub readonly is_timed: Bool,
-  attempts: Size = 0,
-  by_outcome: [Size; 4] = [0; 4],
-  hangs: Size = 0,
+  attempt_count: Size = 0,
+  by_outcome: OutcomeCounts = no_outcomes,
+  hang_count: Size = 0,
   steps: List<Step>,
   summary: Summary,  // This is only kept up if the report is timed.
   pub readonly markers: ProofOnly<List<Marker>>,
@@ -30,7 +30,7 @@ pub type Report {
     and every i in 0..@labels.size { @labels[i].bytes == layout.label(@markers[i]) }
   claim @steps == figures.steps_in_order(@markers)
   claim if @is_timed { @summary.is_of(@markers.size, @shown) }
-  claim @attempts == @shown.size and @hangs == layout.hang_count(@shown)
+  claim @attempt_count == @shown.size and @hang_count == layout.hang_count(@shown)
   claim every outcome: Outcome {
     @by_outcome[Int(outcome)] == layout.outcome_count(@shown, outcome)
   }
@@ -55,17 +55,17 @@ pub fn Report.rows(edit self, attempts: [Attempt]) -> Text {
 
   var out = ""
   for index, attempt in attempts {
-    invariant @shown == old @shown + attempts[..index] and @attempts == @shown.size
+    invariant @shown == old @shown + attempts[..index] and @attempt_count == @shown.size
     invariant layout.rows(@markers, @is_timed, @shown)
       == layout.rows(@markers, @is_timed, old @shown) + out.bytes
 
-    if @attempts == 0 { out.add(heading(@is_timed)) }
-    @attempts += 1
+    if @attempt_count == 0 { out.add(heading(@is_timed)) }
+    @attempt_count += 1
     @by_outcome[Int(attempt.outcome())] += 1
-    if attempt.boot.hang is not none { @hangs += 1 }
+    if attempt.boot.hang is not none { @hang_count += 1 }
     if @is_timed {
       spec before = @summary
-      @summary.add(@attempts, attempt)
+      @summary.add(@attempt_count, attempt)
       proof summary.one_more_attempt(before, @summary, @markers.size, @shown, attempt)
     }
 
@@ -87,11 +87,11 @@ pub fn Report.finish(edit self, ending: Ending) -> Text {
   )
 
   var out = @rows(ending.attempts)
-  if @attempts > 0 { out.add("\n") }
-  out.add(totals_start(@attempts))
+  if @attempt_count > 0 { out.add("\n") }
+  out.add(totals_start(@attempt_count))
   out.add("{ending.capture_size.with_noun("byte", "bytes")}: {@totals()}\n")
   for pending in ending.pending { out.add(pending_line(pending, ending.capture_size)) }
-  if @is_timed and @attempts > 0 { out.add(@summary_text()) }
+  if @is_timed and @attempt_count > 0 { out.add(@summary_text()) }
   out
 }
 
@@ -103,14 +103,14 @@ fn heading(is_timed: Bool) -> Text {
 }
 
 fn Report.add_row(self, attempt: Attempt, edit out: Text) {
-  claim out.bytes == (old out).bytes + layout.row(@markers, @is_timed, @attempts, attempt)
+  claim out.bytes == (old out).bytes + layout.row(@markers, @is_timed, @attempt_count, attempt)
 
-  add_column("{@attempts}", 7, edit out)
+  add_column("{@attempt_count}", 7, edit out)
   add_column("{attempt.start()}", 10, edit out)
   add_column("{attempt.end}", 10, edit out)
   add_column(time_cell(attempt.elapsed()), 12, edit out)
   if @is_timed { add_column(time_cell(attempt.boot.took), 12, edit out) }
-  prove out.bytes == (old out).bytes + layout.number_columns(@is_timed, @attempts, attempt)
+  prove out.bytes == (old out).bytes + layout.number_columns(@is_timed, @attempt_count, attempt)
   out.add("{attempt.outcome().label.pad_end(18)}  {@label_of(attempt.boot.banner.marker)}")
   spec before_strings = out.bytes
   strings = strings_in_order(attempt)
@@ -168,9 +168,9 @@ fn totals_start(attempt_count: Size) -> Text {
 fn Report.totals(self) -> Text {
   claim result.bytes == layout.totals(@shown)
 
-  if @attempts == 0 { return "no banner was found" }
+  if @attempt_count == 0 { return "no banner was found" }
   counts = Outcome.all.map(outcome => "{@by_outcome[Int(outcome)].with_commas()} {outcome.label}")
-  hangs = if @hangs > 0 { " ({@hangs.with_commas()} with a hang string)" } else { "" }
+  hangs = if @hang_count > 0 { " ({@hang_count.with_commas()} with a hang string)" } else { "" }
   "{counts.join(", ")}{hangs}"
 }
 

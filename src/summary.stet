@@ -1,5 +1,5 @@
 // Adds up how far the attempts got and how long they took, without keeping them.
-import ./attempts { Attempt, Outcome, Stage }
+import ./attempts { Attempt, Outcome, OutcomeCounts, Stage, no_outcomes }
 import ./figures
 import ./markers { Marker }
 import ./timestamps { Micros }
@@ -54,7 +54,11 @@ pub fn Spread.mean(self) -> Micros {
 
 // `by_outcome` counts the attempts whose furthest stage is this step, or for the banner, those
 // that reached no stage.
-pub data Tally { reached: Size = 0, by_outcome: [Size; 4] = [0; 4], spread: Spread? = none }
+pub data Tally {
+  reached: Size = 0,
+  by_outcome: OutcomeCounts = no_outcomes,
+  spread: Spread? = none,
+}
 
 fn Tally.reach(edit self, number: Size, time: Micros?) {
   claim @by_outcome == old @by_outcome and is_reached_once(old self, self, number, time)

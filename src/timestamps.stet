@@ -10,10 +10,10 @@ const max_size = 32
 const inner_bytes = ascii_set(" 0123456789.")
 
 // Where a timestamp's "[", first digit, point and "]" are.
-pub data Layout { open: Size, digits: Size, point: Size, close: Size }
+pub data Positions { open: Size, digits: Size, point: Size, close: Size }
 
 // The format in NOTES.md. Its limits are written out again here, so that it can judge the code's.
-pub spec fn Layout.is_timestamp(self, text: [u8]) -> Bool {
+pub spec fn Positions.is_timestamp(self, text: [u8]) -> Bool {
   @open < @digits
     and 1 <= @point - @digits <= 8
     and 3 <= @close - @point - 1 <= 9
@@ -28,7 +28,7 @@ pub spec fn Layout.is_timestamp(self, text: [u8]) -> Bool {
 }
 
 // The timestamp's seconds in whole microseconds, rounded down.
-pub spec fn Layout.micros(self, text: [u8]) -> Int {
+pub spec fn Positions.micros(self, text: [u8]) -> Int {
   require @is_timestamp(text)
 
   decimals = text[@point + 1..@close]
@@ -37,32 +37,32 @@ pub spec fn Layout.micros(self, text: [u8]) -> Int {
 }
 
 // Every timestamp is read, and with the right value.
-pub proof fn timestamps_are_read(text: [u8], layout: Layout) {
-  require text.size <= Size.max_items(), layout.is_timestamp(text)
-  claim time_at(text, layout.open) is some(time) and time == layout.micros(text)
+pub proof fn timestamps_are_read(text: [u8], positions: Positions) {
+  require text.size <= Size.max_items(), positions.is_timestamp(text)
+  claim time_at(text, positions.open) is some(time) and time == positions.micros(text)
 
-  spec inside = text[layout.open + 1..layout.close]
-  spec whole = text[layout.digits..layout.point]
-  spec decimals = text[layout.point + 1..layout.close]
+  spec inside = text[positions.open + 1..positions.close]
+  spec whole = text[positions.digits..positions.point]
+  spec decimals = text[positions.point + 1..positions.close]
   seconds_are_read(inside, whole, decimals)
 }
 
 // Nothing else is taken for a timestamp.
 pub proof fn only_timestamps_are_read(text: [u8], at: Size) {
   require at < text.size <= Size.max_items(), time_at(text, at) is not none
-  claim any layout: Layout { layout.open == at and layout.is_timestamp(text) }
+  claim any positions: Positions { positions.open == at and positions.is_timestamp(text) }
 
-  // The layout is the places where `time_at` cuts the text.
+  // These are the places where `time_at` cuts the text.
   spec close = inner_end(text, at)
   spec inside = text[at + 1..close]
   spec digits = close - inside.trim_start().size
   spec point = digits + (text[digits..close].find('.') else 0)
-  prove Layout { open: at, digits, point, close }.is_timestamp(text)
+  prove Positions { open: at, digits, point, close }.is_timestamp(text)
 }
 
-// A clock that counts from 1970 passed 100,000,000 seconds in 1973. So no later time of day,
-// however it's written, is taken for the time since a boot.
-pub proof fn no_time_of_day_is_read(text: [u8], at: Size) {
+// A clock that counts from 1970 passed this in 1973, so no later reading of one is taken for the
+// time since a boot. A time of day that's a smaller number can be.
+pub proof fn times_are_under_100_million_seconds(text: [u8], at: Size) {
   require at < text.size <= Size.max_items()
   claim if time_at(text, at) is some(time) { time < 100_000_000 * 1_000_000 }
 }

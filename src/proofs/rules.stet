@@ -124,7 +124,7 @@ spec fn are_times_in(capture: [u8], found: Times?, from: Size, to: Size) -> Bool
 proof fn one_more_time(capture: [u8], before: Times?, after: Times?, from: Size, at: Size) {
   require from <= at < capture.size <= Size.max_items()
   require are_times_in(capture, before, from, at)
-  require scan.adds_time(before, timestamps.time_at(capture, at), after)
+  require scan.adds_timestamp(before, timestamps.time_at(capture, at), after)
   claim are_times_in(capture, after, from, at + 1)
 }
 

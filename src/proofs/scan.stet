@@ -79,7 +79,7 @@ fn after_marker(tracker: Tracker, sighting: Sighting, stamp: Micros?) -> Tracker
   next
 }
 
-pub spec fn adds_time(before: Times?, seen: Int?, after: Times?) -> Bool {
+pub spec fn adds_timestamp(before: Times?, seen: Int?, after: Times?) -> Bool {
   time = seen else return after == before
   after is some(times)
     and times.first == (before?.first else time)
@@ -107,7 +107,7 @@ pub proof fn one_more_byte(markers: Markers, capture: [u8], at: Size) {
 
   claim if after.tracker.boot is some(boot) {
     spec earlier = after_marker_at(markers, capture, at).boot?.times
-    adds_time(earlier, timestamps.time_at(capture, at), boot.times)
+    adds_timestamp(earlier, timestamps.time_at(capture, at), boot.times)
   }
 
   spec whole = Window { text: capture, offset: 0 }

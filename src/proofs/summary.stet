@@ -25,7 +25,7 @@ pub spec fn Summary.is_of(self, marker_count: Int, attempts: [Attempt]) -> Bool 
     and every index in 0..@stages.size { @stages[index].is_of(attempts, :stage(index)) }
 }
 
-spec fn adds_time(before: Spread?, after: Spread?, number: Int, seen: Int?) -> Bool {
+spec fn adds_to_spread(before: Spread?, after: Spread?, number: Int, seen: Int?) -> Bool {
   time = seen else return after == before
   spread = after else return false
   spread.count == (before?.count else 0) + 1
@@ -39,7 +39,7 @@ spec fn adds_time(before: Spread?, after: Spread?, number: Int, seen: Int?) -> B
 }
 
 spec fn is_reached_once(before: Tally, after: Tally, number: Int, time: Int?) -> Bool {
-  after.reached == before.reached + 1 and adds_time(before.spread, after.spread, number, time)
+  after.reached == before.reached + 1 and adds_to_spread(before.spread, after.spread, number, time)
 }
 
 // What these stages of an attempt do to the tally of the marker at `index`.
@@ -57,7 +57,7 @@ spec fn is_reached_by(
 // What one attempt does to a step's tally.
 spec fn is_counted(before: Tally, after: Tally, number: Int, attempt: Attempt, step: Step) -> Bool {
   after.reached == before.reached + Int(figures.reaches(attempt, step))
-    and adds_time(before.spread, after.spread, number, figures.time_for(attempt, step))
+    and adds_to_spread(before.spread, after.spread, number, figures.time_for(attempt, step))
     and every outcome: Outcome {
       after.by_outcome[Int(outcome)]
         == before.by_outcome[Int(outcome)]

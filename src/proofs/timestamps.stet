@@ -1,4 +1,4 @@
-// Why `time_at` reads just the format that `Layout` describes.
+// Why `time_at` reads just the format that `Positions` describes.
 part of timestamps
 
 spec fn are_digits(text: [u8]) -> Bool {

@@ -8,7 +8,7 @@ import ./scan
 import ./summary { Step }
 import ./timestamps
 
-part proofs/rules, proofs/stages
+part proofs/rules, proofs/stages, proofs/columns
 
 // A marker that starts before `start` reaches as far as `end`.
 spec fn is_enclosed(markers: Markers, capture: [u8], start: Int, end: Int) -> Bool {
@@ -142,6 +142,18 @@ spec fn has_no_time_above(capture: [u8], limit: Int, from: Size, to: Size) -> Bo
   }
 }
 
+// `found` has the first and the highest timestamp in `from..to`, or is none if there isn't one.
+spec fn are_times_in(capture: [u8], found: Times?, from: Size, to: Size) -> Bool {
+  require to <= capture.size <= Size.max_items()
+
+  times = found else return has_no_time(capture, from, to)
+  (any at in from..to {
+    timestamps.time_at(capture, at) == times.first and has_no_time(capture, from, at)
+  })
+    and (any at in from..to { timestamps.time_at(capture, at) == times.highest })
+    and has_no_time_above(capture, times.highest, from, to)
+}
+
 // The elapsed time runs from the first timestamp in an attempt's range to the highest one there.
 pub proof fn elapsed_runs_from_first_to_highest(
   markers: Markers,
@@ -236,6 +248,11 @@ pub proof fn stages_and_times_match_the_capture(markers: Markers, capture: [u8])
   }
 
   stages_are_right(markers, capture, capture.size)
+}
+
+// Exactly one of these steps is the furthest that the attempt got.
+spec fn has_one_step(steps: [Step], attempt: Attempt) -> Bool {
+  steps.count(step => figures.is_furthest(attempt, step)) == 1
 }
 
 // Each attempt is counted under exactly one of the summary's steps, so its columns add up to the

@@ -109,18 +109,6 @@ proof fn scan_is_right(markers: Markers, capture: [u8], count: Size) {
   }
 }
 
-// `found` has the first and the highest timestamp in `from..to`, or is none if there isn't one.
-spec fn are_times_in(capture: [u8], found: Times?, from: Size, to: Size) -> Bool {
-  require to <= capture.size <= Size.max_items()
-
-  times = found else return has_no_time(capture, from, to)
-  (any at in from..to {
-    timestamps.time_at(capture, at) == times.first and has_no_time(capture, from, at)
-  })
-    and (any at in from..to { timestamps.time_at(capture, at) == times.highest })
-    and has_no_time_above(capture, times.highest, from, to)
-}
-
 proof fn one_more_time(capture: [u8], before: Times?, after: Times?, from: Size, at: Size) {
   require from <= at < capture.size <= Size.max_items()
   require are_times_in(capture, before, from, at)

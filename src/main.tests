@@ -12,7 +12,8 @@ import ./model
 import ./problems { Problem }
 import ./samples
 
-const marker_options = "-b U-Boot -p Oops --hang lockup -r login:"
+const kernel_options = "-b U-Boot -p 'Kernel panic' -r login:"
+const night_options = "-b U-Boot -p Oops --hang lockup -r login:"
 
 const night_markers: List<Marker> = [
   Marker { kind: :banner, text: "U-Boot" },
@@ -70,16 +71,16 @@ fn result_of(process: scenarios.HostProcess) -> CommandResult {
 test "a capture is read from a file or from standard input" with scenarios {
   with_tool(() => {
     expected = CommandResult { stdout: night_table }
-    expect run_command("{marker_options} night.log") == expected
-    expect run_command("{marker_options} -", input: night) == expected
-    expect run_command(marker_options, input: night) == expected
+    expect run_command("{night_options} night.log") == expected
+    expect run_command("{night_options} -", input: night) == expected
+    expect run_command(night_options, input: night) == expected
   })
 }
 
 test "a capture with no banner has no table" with scenarios {
   with_tool(() => {
-    expect run_command(marker_options).stdout == "0 attempts in 0 bytes: no banner was found\n"
-    expect run_command(marker_options, input: [0xff, 0, 'U']).stdout == """
+    expect run_command(night_options).stdout == "0 attempts in 0 bytes: no banner was found\n"
+    expect run_command(night_options, input: [0xff, 0, 'U']).stdout == """
       0 attempts in 3 bytes: no banner was found
       pending: banner "U-Boot" at 2, cut off after 1 of its 6 bytes
 
@@ -126,7 +127,7 @@ test "a hang string makes an exception to a panic string inside it, and decides 
 
 test "a boot whose only panic string is inside a hang string didn't panic" with scenarios {
   with_tool(() => {
-    options = "-b U-Boot -p 'Kernel panic' -r login: --hang 'Kernel panic - not syncing: hung_task'"
+    options = "{kernel_options} --hang 'Kernel panic - not syncing: hung_task'"
     capture = """
       U-Boot
       [    0.000000] Linux
@@ -149,7 +150,7 @@ test "a boot whose only panic string is inside a hang string didn't panic" with 
 
 test "a hang string and a panic string both count if neither is inside the other" with scenarios {
   with_tool(() => {
-    options = "-b U-Boot -p 'Kernel panic' -r login: --hang 'not syncing: hung_task'"
+    options = "{kernel_options} --hang 'not syncing: hung_task'"
     capture = """
       U-Boot
       [    0.000000] Linux
@@ -172,7 +173,6 @@ test "a hang string and a panic string both count if neither is inside the other
 
 test "elapsed time comes from the kernel's timestamps, and not from a logger's" with scenarios {
   with_tool(() => {
-    options = "-b U-Boot -p 'Kernel panic' -r login:"
     capture = """
       [2027-01-06 23:59:50.100] U-Boot
       [2027-01-06 23:59:58.600] login:
@@ -189,7 +189,7 @@ test "elapsed time comes from the kernel's timestamps, and not from a logger's" 
       2 attempts in 200 bytes: 1 ready, 1 panicked, 0 reset before ready, 0 still running
 
       """
-    expect run_command(options, input: capture) == CommandResult { stdout: expected }
+    expect run_command(kernel_options, input: capture) == CommandResult { stdout: expected }
   })
 }
 
@@ -258,7 +258,6 @@ test "a timestamp has at most 8 digits before its point, counting zeros" with sc
 
 test "0x04 is an ordinary byte in a file or a pipe" with scenarios {
   with_tool(() => {
-    options = "-b U-Boot -p 'Kernel panic' -r login:"
     capture = "U-Boot\nlogin:\n\x04U-Boot\nKernel panic\n"
     expected = """
       ATTEMPT       START         END       ELAPSED  OUTCOME             SEEN
@@ -269,14 +268,14 @@ test "0x04 is an ordinary byte in a file or a pipe" with scenarios {
 
       """
     write_file("noisy.log", capture)
-    expect run_command("{options} noisy.log") == CommandResult { stdout: expected }
-    expect run_command(options, input: capture) == CommandResult { stdout: expected }
+    expect run_command("{kernel_options} noisy.log") == CommandResult { stdout: expected }
+    expect run_command(kernel_options, input: capture) == CommandResult { stdout: expected }
   })
 }
 
 test "a night's rows and summary say how far each boot got, and how long it took" with scenarios {
   with_tool(() => {
-    options = "-b U-Boot -p 'Kernel panic' -r login: "
+    options = "{kernel_options} "
       + "-s 'U-Boot 2024' -s 'Starting kernel' --stage 'Run /sbin/init' night.log"
     capture = """
       U-Boot SPL
@@ -336,7 +335,7 @@ test "a night's rows and summary say how far each boot got, and how long it took
 
 test "TOOK stops at the deciding string, and the summary's mean is rounded down" with scenarios {
   with_tool(() => {
-    options = "-b U-Boot -p 'Kernel panic' -r login: --times"
+    options = "{kernel_options} --times"
     capture = """
       U-Boot
       login:
@@ -380,7 +379,7 @@ test "TOOK stops at the deciding string, and the summary's mean is rounded down"
 test "stages may be missing, repeated or out of order, and don't count after the deciding string"
     with scenarios {
   with_tool(() => {
-    options = "-b U-Boot -p 'Kernel panic' -r login: --hang 'soft lockup' "
+    options = "{kernel_options} --hang 'soft lockup' "
       + "-s 'Linux version' -s 'Mounted root' -s 'Started sshd'"
     capture = """
       U-Boot
@@ -424,7 +423,7 @@ test "a repeated stage keeps its first place, and is pending after the ready str
     with scenarios {
   with_tool(() => {
     options = "-s 'Starting kernel' -s 'DDR ok' -s 'Starting kernel' -s 'never seen' "
-      + "-b U-Boot -p 'Kernel panic' -r login: -r Started"
+      + "{kernel_options} -r Started"
     capture = """
       Starting kernel
       U-Boot
@@ -456,7 +455,7 @@ test "a repeated stage keeps its first place, and is pending after the ready str
 
 test "a timestamp at a stage's first byte counts toward its time" with scenarios {
   with_tool(() => {
-    options = "-b U-Boot -p 'Kernel panic' -r login: -t -s '[    2.500000] init'"
+    options = "{kernel_options} -t -s '[    2.500000] init'"
     capture = """
       U-Boot
       [    0.500000] Linux
@@ -483,34 +482,26 @@ test "a timestamp at a stage's first byte counts toward its time" with scenarios
   })
 }
 
+// The heading and the rows of 20 boots that each have this size and time, and end with "login:\n".
+fn twenty_ready_rows(size: Int, time: Str) -> Text {
+  var rows =
+    "ATTEMPT       START         END       ELAPSED          TOOK  OUTCOME             SEEN\n"
+  for number in 1..=20 {
+    end = number * size
+    range = [end - size, end].map(offset => "{offset}".pad_start(10)).join("  ")
+    rows.add("{"{number}".pad_start(7)}  {range}  {time}  {time}  ready               ")
+    rows.add("banner \"U-Boot\", ready \"login:\" at {end - 7}\n")
+  }
+
+  rows
+}
+
 test "the mean of the longest times is exact, and wide times push the columns along"
     with scenarios {
   with_tool(() => {
-    options = "-b U-Boot -p 'Kernel panic' -r login: -t"
     capture = "U-Boot\n[0.000]\n[99999999.999999]\nlogin:\n".repeat(20)
     expected = """
-      ATTEMPT       START         END       ELAPSED          TOOK  OUTCOME             SEEN
-            1           0          40  99999999.999999s  99999999.999999s  ready               banner "U-Boot", ready "login:" at 33
-            2          40          80  99999999.999999s  99999999.999999s  ready               banner "U-Boot", ready "login:" at 73
-            3          80         120  99999999.999999s  99999999.999999s  ready               banner "U-Boot", ready "login:" at 113
-            4         120         160  99999999.999999s  99999999.999999s  ready               banner "U-Boot", ready "login:" at 153
-            5         160         200  99999999.999999s  99999999.999999s  ready               banner "U-Boot", ready "login:" at 193
-            6         200         240  99999999.999999s  99999999.999999s  ready               banner "U-Boot", ready "login:" at 233
-            7         240         280  99999999.999999s  99999999.999999s  ready               banner "U-Boot", ready "login:" at 273
-            8         280         320  99999999.999999s  99999999.999999s  ready               banner "U-Boot", ready "login:" at 313
-            9         320         360  99999999.999999s  99999999.999999s  ready               banner "U-Boot", ready "login:" at 353
-           10         360         400  99999999.999999s  99999999.999999s  ready               banner "U-Boot", ready "login:" at 393
-           11         400         440  99999999.999999s  99999999.999999s  ready               banner "U-Boot", ready "login:" at 433
-           12         440         480  99999999.999999s  99999999.999999s  ready               banner "U-Boot", ready "login:" at 473
-           13         480         520  99999999.999999s  99999999.999999s  ready               banner "U-Boot", ready "login:" at 513
-           14         520         560  99999999.999999s  99999999.999999s  ready               banner "U-Boot", ready "login:" at 553
-           15         560         600  99999999.999999s  99999999.999999s  ready               banner "U-Boot", ready "login:" at 593
-           16         600         640  99999999.999999s  99999999.999999s  ready               banner "U-Boot", ready "login:" at 633
-           17         640         680  99999999.999999s  99999999.999999s  ready               banner "U-Boot", ready "login:" at 673
-           18         680         720  99999999.999999s  99999999.999999s  ready               banner "U-Boot", ready "login:" at 713
-           19         720         760  99999999.999999s  99999999.999999s  ready               banner "U-Boot", ready "login:" at 753
-           20         760         800  99999999.999999s  99999999.999999s  ready               banner "U-Boot", ready "login:" at 793
-
+      {twenty_ready_rows(40, "99999999.999999s")}
       20 attempts in 800 bytes: 20 ready, 0 panicked, 0 reset before ready, 0 still running
 
        REACHED  PANICKED     RESET   RUNNING       FASTEST          MEAN       SLOWEST        IN  STEP
@@ -518,37 +509,15 @@ test "the mean of the longest times is exact, and wide times push the columns al
             20         0         0         0  99999999.999999s  99999999.999999s  99999999.999999s         1  ready
 
       """
-    expect run_command(options, input: capture) == CommandResult { stdout: expected }
+    expect run_command("{kernel_options} -t", input: capture) == CommandResult { stdout: expected }
   })
 }
 
 test "times with 12 digits before the point are ordinary text" with scenarios {
   with_tool(() => {
-    options = "-b U-Boot -p 'Kernel panic' -r login: -t"
     capture = "U-Boot\n[0.000]\n[999999999999.999999]\nlogin:\n".repeat(20)
     expected = """
-      ATTEMPT       START         END       ELAPSED          TOOK  OUTCOME             SEEN
-            1           0          44     0.000000s     0.000000s  ready               banner "U-Boot", ready "login:" at 37
-            2          44          88     0.000000s     0.000000s  ready               banner "U-Boot", ready "login:" at 81
-            3          88         132     0.000000s     0.000000s  ready               banner "U-Boot", ready "login:" at 125
-            4         132         176     0.000000s     0.000000s  ready               banner "U-Boot", ready "login:" at 169
-            5         176         220     0.000000s     0.000000s  ready               banner "U-Boot", ready "login:" at 213
-            6         220         264     0.000000s     0.000000s  ready               banner "U-Boot", ready "login:" at 257
-            7         264         308     0.000000s     0.000000s  ready               banner "U-Boot", ready "login:" at 301
-            8         308         352     0.000000s     0.000000s  ready               banner "U-Boot", ready "login:" at 345
-            9         352         396     0.000000s     0.000000s  ready               banner "U-Boot", ready "login:" at 389
-           10         396         440     0.000000s     0.000000s  ready               banner "U-Boot", ready "login:" at 433
-           11         440         484     0.000000s     0.000000s  ready               banner "U-Boot", ready "login:" at 477
-           12         484         528     0.000000s     0.000000s  ready               banner "U-Boot", ready "login:" at 521
-           13         528         572     0.000000s     0.000000s  ready               banner "U-Boot", ready "login:" at 565
-           14         572         616     0.000000s     0.000000s  ready               banner "U-Boot", ready "login:" at 609
-           15         616         660     0.000000s     0.000000s  ready               banner "U-Boot", ready "login:" at 653
-           16         660         704     0.000000s     0.000000s  ready               banner "U-Boot", ready "login:" at 697
-           17         704         748     0.000000s     0.000000s  ready               banner "U-Boot", ready "login:" at 741
-           18         748         792     0.000000s     0.000000s  ready               banner "U-Boot", ready "login:" at 785
-           19         792         836     0.000000s     0.000000s  ready               banner "U-Boot", ready "login:" at 829
-           20         836         880     0.000000s     0.000000s  ready               banner "U-Boot", ready "login:" at 873
-
+      {twenty_ready_rows(44, "   0.000000s")}
       20 attempts in 880 bytes: 20 ready, 0 panicked, 0 reset before ready, 0 still running
 
        REACHED  PANICKED     RESET   RUNNING       FASTEST          MEAN       SLOWEST        IN  STEP
@@ -556,13 +525,13 @@ test "times with 12 digits before the point are ordinary text" with scenarios {
             20         0         0         0     0.000000s     0.000000s     0.000000s         1  ready
 
       """
-    expect run_command(options, input: capture) == CommandResult { stdout: expected }
+    expect run_command("{kernel_options} -t", input: capture) == CommandResult { stdout: expected }
   })
 }
 
 test "with no attempts there's no summary" with scenarios {
   with_tool(() => {
-    options = "-b U-Boot -p 'Kernel panic' -r login: -s 'Starting kernel'"
+    options = "{kernel_options} -s 'Starting kernel'"
     capture = """
       Starting kernel
       login:
@@ -584,7 +553,7 @@ test "markers that make no sense are refused" with scenarios {
     expect run_command(each("-r ok", "--banner=")).exit_code == 2
     expect run_command("-b x -p ok -r ok") == refusal(`panic "ok" is also a ready string`)
     expect run_command("-b x --stage=").stderr.contains("can't be empty")
-    expect run_command("-b U-Boot -p 'Kernel panic' -r login: -s login:", input: "U-Boot\nlogin:\n")
+    expect run_command("{kernel_options} -s login:", input: "U-Boot\nlogin:\n")
       == refusal(`ready "login:" is also a stage string`)
   })
 }
@@ -649,9 +618,13 @@ test "a read that fails after any byte finishes the table for the bytes before i
   expect Stdout.out.utf8() == model.output(night_markers, received, has_times_option: times)
 }
 
-// Lets this many calls to the disk succeed, and fails the next. Asking a file's size doesn't count.
-fn fail_disk_after(calls: Int) {
+// In `run`, this many calls to the disk succeed, and the next fails. Asking a file's size doesn't
+// count.
+fn with_disk_failing_after(calls: Int, run: fn() -> CommandResult) -> CommandResult {
   scenarios.main_host().edit_disk(disk => { disk.failing_calls = [calls] })
+  result = run()
+  scenarios.main_host().edit_disk(disk => { disk.failing_calls = [] })
+  result
 }
 
 // Returns the number of bytes that the totals say were read.
@@ -668,8 +641,10 @@ test "a disk that fails partway through a file finishes the table for what was r
     follow = each("", "--follow")
     var sizes = List<Int>()
     for calls in 0..6 {
-      fail_disk_after(calls)
-      result = result_of(start_command("{marker_options} {follow} long.log"))
+      result = with_disk_failing_after(
+        calls,
+        () => result_of(start_command("{night_options} {follow} long.log")),
+      )
       size = reported_size(result.stdout) else 0
       sizes.push(size)
 
@@ -687,11 +662,10 @@ test "a disk that fails partway through a file finishes the table for what was r
 
 test "a disk that fails while a file is followed finishes the table" with scenarios {
   with_tool(() => {
-    process = start_command("{marker_options} -f night.log")
+    process = start_command("{night_options} -f night.log")
     _ = tasks.sleep(2s)
     write_file("night.log", "{night}n:")
-    fail_disk_after(0)
-    expect result_of(process) == CommandResult {
+    expect with_disk_failing_after(0, () => result_of(process)) == CommandResult {
       ..refusal(`"night.log": the system reported an error`),
       stdout: night_table,
     }
@@ -700,7 +674,7 @@ test "a disk that fails while a file is followed finishes the table" with scenar
 
 test "a table that can't be written is reported" with scenarios {
   with_tool(() => {
-    process = start_command("{marker_options} night.log")
+    process = start_command("{night_options} night.log")
     process.close_output()
     expect process.wait_for_exit(1m) == 3
   })
@@ -708,7 +682,7 @@ test "a table that can't be written is reported" with scenarios {
 
 test "rows are printed as a pipe delivers them, and a signal finishes the table" with scenarios {
   with_tool(() => {
-    process = start_command(marker_options)
+    process = start_command(night_options)
     process.type_text(night)
     expect becomes_true(1s, () => process.stdout().contains("reset before ready"))
     expect not process.stdout().contains("still running")
@@ -723,7 +697,7 @@ test "rows are printed as a pipe delivers them, and a signal finishes the table"
 test "a signal finishes the summary too" with scenarios {
   with_tool(() => {
     (source, exit_code) = each(("-", 130), ("-f night.log", 0))
-    process = start_command("{marker_options} -s init {source}")
+    process = start_command("{night_options} -s init {source}")
     process.type_text(night)
     _ = tasks.sleep(2s)
     expect not process.stdout().contains("REACHED")
@@ -738,7 +712,7 @@ test "a followed file gives the finished file's table, wherever its writer pause
     with scenarios {
   with_tool(() => {
     write_file("live.log", night[..Int(pause) % night.size])
-    process = start_command("{marker_options} -f live.log")
+    process = start_command("{night_options} -f live.log")
     _ = tasks.sleep(2s)
 
     // The signal comes before the next poll, and these bytes still count.
@@ -752,7 +726,7 @@ test "a followed file gives the finished file's table, wherever its writer pause
 test "a followed file's rows appear as it grows, and it mustn't shrink" with scenarios {
   with_tool(() => {
     write_file("live.log", "U-Boot Oops U-B")
-    process = start_command("{marker_options} -f live.log")
+    process = start_command("{night_options} -f live.log")
     _ = tasks.sleep(2s)
     expect process.stdout() == ""
     write_file("live.log", "U-Boot Oops U-Boot")
@@ -769,7 +743,7 @@ test "a followed file's rows appear as it grows, and it mustn't shrink" with sce
 test "a followed file that's started over isn't read on from the old offset" with scenarios {
   with_tool(() => {
     write_file("live.log", "U-Boot Oops ")
-    process = start_command("{marker_options} -f live.log")
+    process = start_command("{night_options} -f live.log")
     _ = tasks.sleep(2s)
 
     // By the next poll, the new capture is already longer than the old one.
@@ -784,7 +758,7 @@ test "a followed file that's started over isn't read on from the old offset" wit
 
 test "a followed file that's replaced ends the run, with the old file's table" with scenarios {
   with_tool(() => {
-    process = start_command("{marker_options} --save table.txt -f night.log")
+    process = start_command("{night_options} --save table.txt -f night.log")
     _ = tasks.sleep(2s)
     write_file("night.log", "{night}n:")
     io.remove("night.log")
@@ -807,7 +781,7 @@ test "a file is followed through long silences, and bursts that take several rea
   with_tool(() => {
     var capture = ""
     write_file("live.log", capture)
-    process = start_command("{marker_options} -f live.log")
+    process = start_command("{night_options} -f live.log")
     for _ in 0..3 {
       capture.add("{night}{"U".repeat(70_000)}")
       write_file("live.log", capture)
@@ -822,7 +796,7 @@ test "a file is followed through long silences, and bursts that take several rea
 
 test "following stops as soon as a row can't be written" with scenarios {
   with_tool(() => {
-    process = start_command("{marker_options} -f night.log")
+    process = start_command("{night_options} -f night.log")
     _ = tasks.sleep(2s)
     process.close_output()
     write_file("night.log", "{night}U-Boot")
@@ -957,7 +931,7 @@ test "line noise anywhere in a capture gives the model's table" (noise: List<(u8
   with_tool(() => {
     var capture = copy night.bytes
     for (at, byte) in noise { capture[Int(at) % capture.size] = byte }
-    expect run_command(marker_options, input: capture)
+    expect run_command(night_options, input: capture)
       == CommandResult { stdout: model.output(night_markers, capture) }
   })
 }
@@ -977,7 +951,7 @@ test "a marker of any kind may have any bytes that an argument can" (drawn: List
 
 test "--save leaves the whole output in a file" with scenarios {
   with_tool(() => {
-    options = "-b U-Boot -p 'Kernel panic' -r login: -s init --save table.txt night.log"
+    options = "{kernel_options} -s init --save table.txt night.log"
     capture = """
       U-Boot
       [    0.000000] Linux
@@ -1081,7 +1055,7 @@ test "a PATH that can't be opened ends the run before the capture's first byte" 
 test "the table isn't saved over the capture" with scenarios {
   with_tool(() => {
     path = each("night.log", "./night.log", "logs/../night.log")
-    expect run_command("{marker_options} --save {path} {each("", "--follow")} night.log")
+    expect run_command("{night_options} --save {path} {each("", "--follow")} night.log")
       == refusal("--save \"{path}\": it's the same file as the capture")
     expect read_file("night.log") == night
   })
@@ -1099,7 +1073,6 @@ test "a device that's the capture is refused as PATH" with scenarios {
 
 test "a capture that's named as PATH by mistake isn't emptied" with scenarios {
   with_tool(() => {
-    options = "-b U-Boot -p 'Kernel panic' -r login:"
     capture = "U-Boot\nlogin:\nU-Boot\nKernel panic\n"
     expected = """
       ATTEMPT       START         END       ELAPSED  OUTCOME             SEEN
@@ -1110,20 +1083,20 @@ test "a capture that's named as PATH by mistake isn't emptied" with scenarios {
 
       """
     write_file("night.log", capture)
-    expect run_command("{options} --save night.log") == not_a_table("night.log")
-    expect run_command("{options} night.log") == CommandResult { stdout: expected }
+    expect run_command("{kernel_options} --save night.log") == not_a_table("night.log")
+    expect run_command("{kernel_options} night.log") == CommandResult { stdout: expected }
 
     // This one is piped in too, as by `cat`.
     soak = "ATTEMPT 1 of 500\n{capture}"
     write_file("soak.log", soak)
-    expect run_command("{options} --save soak.log", input: soak) == not_a_table("soak.log")
+    expect run_command("{kernel_options} --save soak.log", input: soak) == not_a_table("soak.log")
     expect read_file("soak.log") == soak
 
     // Either kind of table is replaced.
     no_boots = "0 attempts in 9 bytes: no banner was found\n"
     write_file("table.txt", expected)
     for (input, output) in [("no boots\n", no_boots[..]), (capture, expected)] {
-      expect run_command("{options} --save table.txt", input: input)
+      expect run_command("{kernel_options} --save table.txt", input: input)
         == CommandResult { stdout: output }
       expect read_file("table.txt") == output
     }
@@ -1146,7 +1119,7 @@ test "PATH has to be empty or have all of a table's beginning" with scenarios {
     size = each(0..=beginning.size)
     had = "{beginning[..size]}{each("", "\n{night_table}")}"
     write_file("table.txt", had)
-    result = run_command("{marker_options} --save table.txt night.log")
+    result = run_command("{night_options} --save table.txt night.log")
     if had.is_empty() or size == beginning.size {
       expect result == CommandResult { stdout: night_table }
       expect read_file("table.txt") == night_table
@@ -1162,9 +1135,10 @@ test "whichever call to the disk fails, a PATH that isn't a table is left as it 
     write_file("other.log", night)
     var exit_codes = Set<Int>()
     for calls in 0..15 {
-      fail_disk_after(calls)
-      result = run_command("{marker_options} --save other.log night.log")
-      scenarios.main_host().edit_disk(disk => { disk.failing_calls = [] })
+      result = with_disk_failing_after(
+        calls,
+        () => run_command("{night_options} --save other.log night.log"),
+      )
       _ = exit_codes.add(result.exit_code)
       expect (result.exit_code == 3) == result.stderr.contains(`can't be saved: "other.log"`)
       expect result.stdout == "" and read_file("other.log") == night
@@ -1180,7 +1154,7 @@ test "the saved table keeps up through the night, and a signal finishes it" with
     write_file("live.log", "")
     (signal, signal_code) = each((unix.SignalKind.int, 130), (:term, 143), (:hup, 129))
     (source, exit_code) = each(("-", signal_code), ("-f live.log", 0))
-    process = start_command("{marker_options} -s init --save table.txt {source}")
+    process = start_command("{night_options} -s init --save table.txt {source}")
     expect becomes_true(1s, () => read_file("table.txt") == "")
 
     process.type_text(night)
@@ -1197,7 +1171,7 @@ test "the saved table keeps up through the night, and a signal finishes it" with
 
 test "a capture that's cut finishes the saved table, without the message" with scenarios {
   with_tool(() => {
-    process = start_command("{marker_options} --save table.txt -f night.log")
+    process = start_command("{night_options} --save table.txt -f night.log")
     _ = tasks.sleep(2s)
     write_file("night.log", "")
     expect result_of(process) == CommandResult {
@@ -1212,7 +1186,7 @@ test "a capture that's cut finishes the saved table, without the message" with s
 // As when the terminal is closed on a run that's following a file.
 test "the table's end is saved even if it can't be printed" with scenarios {
   with_tool(() => {
-    process = start_command("{marker_options} --save table.txt -f night.log")
+    process = start_command("{night_options} --save table.txt -f night.log")
     _ = tasks.sleep(2s)
     process.close_output()
     process.signal(:hup)
@@ -1225,7 +1199,7 @@ const closed_output = "bootsplit: the table is incomplete: \"standard output\": 
 
 test "closing the window just after a boot doesn't cost the saved table its end" with scenarios {
   with_tool(() => {
-    process = start_command("{marker_options} -t --save table.txt -f night.log")
+    process = start_command("{night_options} -t --save table.txt -f night.log")
     _ = tasks.sleep(2s)
     capture = "{night}U-Boot{" ".repeat(32)}"
     write_file("night.log", capture)
@@ -1264,7 +1238,7 @@ fn run_in_pieces(
   scenarios.main_host().set_disk_fault(:ok)
   write_file("table.txt", old_table)
   write_file("live.log", "")
-  process = start_command("{marker_options} -t --save table.txt {ending.source}")
+  process = start_command("{night_options} -t --save table.txt {ending.source}")
   for i, piece in pieces {
     if close_at == i { process.close_output() }
     process.type_text(piece)
@@ -1307,7 +1281,7 @@ test "whenever standard output fails, PATH ends up as if it hadn't, and every er
 
 test "a full disk stops the run, and what wasn't saved isn't printed" with scenarios {
   with_tool(() => {
-    process = start_command("{marker_options} --save table.txt -f night.log")
+    process = start_command("{night_options} --save table.txt -f night.log")
     _ = tasks.sleep(2s)
     rows = process.stdout()
     is_at_end = each(false, true)
@@ -1327,9 +1301,10 @@ test "whichever call to the disk fails, all that's printed is saved, or the run 
   with_tool(() => {
     var exit_codes = Set<Int>()
     for calls in 0..30 {
-      fail_disk_after(calls)
-      result = run_command("{marker_options} --save table{calls}.txt night.log")
-      scenarios.main_host().edit_disk(disk => { disk.failing_calls = [] })
+      result = with_disk_failing_after(
+        calls,
+        () => run_command("{night_options} --save table{calls}.txt night.log"),
+      )
       saved = read_file("table{calls}.txt") else ""
       _ = exit_codes.add(result.exit_code)
       expect (result.exit_code == 3) == result.stderr.contains("table{calls}.txt")
@@ -1344,10 +1319,10 @@ test "whichever call to the disk fails, all that's printed is saved, or the run 
 
 test "a run whose saved table was taken over by another run doesn't succeed" with scenarios {
   with_tool(() => {
-    first = start_command("{marker_options} --save table.txt")
+    first = start_command("{night_options} --save table.txt")
     first.type_text(night)
     _ = tasks.sleep(2s)
-    second = run_command("{marker_options} --times --save table.txt night.log")
+    second = run_command("{night_options} --times --save table.txt night.log")
     expect second.exit_code == 0 and read_file("table.txt") == second.stdout
 
     first.close_input()
@@ -1484,7 +1459,7 @@ test "a write that stops the run is reported in place of the capture's error" wi
   with_tool(() => {
     is_saved = each(false, true)
     save = if is_saved { "--save table.txt" } else { "" }
-    process = start_command("{marker_options} {save} -f night.log")
+    process = start_command("{night_options} {save} -f night.log")
     _ = tasks.sleep(2s)
     write_file("night.log", "")
     if is_saved { scenarios.main_host().set_disk_fault(:full) } else { process.close_output() }
@@ -1497,8 +1472,8 @@ test "a write that stops the run is reported in place of the capture's error" wi
 test "standard output only has to be looked at for a regular file or a PATH" with scenarios {
   with_tool(() => {
     scenarios.main_host().edit_disk(disk => { disk.denied = ["/dev/stdout"] })
-    expect run_command(marker_options, input: night) == CommandResult { stdout: night_table }
-    expect run_command("{marker_options} {each("night.log", "--save table.txt")}", input: night)
+    expect run_command(night_options, input: night) == CommandResult { stdout: night_table }
+    expect run_command("{night_options} {each("night.log", "--save table.txt")}", input: night)
       == refusal(`"/dev/stdout": access is denied`)
     expect read_file("table.txt") is none
   })

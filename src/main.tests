@@ -2,70 +2,25 @@
 import io
 import shlex
 import sim
+import system
 import tasks
 import unix
 import server/scenarios {
   becomes_true, CommandResult, read_file, run_command, start_command, write_file,
 }
+import ./command_line { Options }
+import ./job
 import ./markers { Marker }
 import ./model
 import ./problems { Problem }
 import ./samples
-
-const kernel_options = "-b U-Boot -p 'Kernel panic' -r login:"
-const night_options = "-b U-Boot -p Oops --hang lockup -r login:"
-
-const night_markers: List<Marker> = [
-  Marker { kind: :banner, text: "U-Boot" },
-  Marker { kind: :panic, text: "Oops" },
-  Marker { kind: :hang, text: "lockup" },
-  Marker { kind: :ready, text: "login:" },
-]
-
-const night = """
-  noise
-  U-Boot
-  [    0.000000] Linux
-  [    4.250000] init
-  login: [    9.500000] Oops
-  U-Boot
-  [    0.100000] Linux
-  [    1.300000] Oops
-  U-Boot
-  [   22.000000] soft lockup
-  U-Boot
-  logi
-  """
-
-const night_table = """
-  ATTEMPT       START         END       ELAPSED  OUTCOME             SEEN
-        1           6          81     9.500000s  ready               banner "U-Boot", ready "login:" at 54, panic "Oops" at 76
-        2          81         129     1.200000s  panicked            banner "U-Boot", panic "Oops" at 124
-        3         129         163     0.000000s  reset before ready  banner "U-Boot", hang "lockup" at 156
-        4         163         174             -  still running       banner "U-Boot"
-
-  4 attempts in 174 bytes: 1 ready, 1 panicked, 1 reset before ready, 1 still running (1 with a hang string)
-  pending: ready "login:" at 170, cut off after 4 of its 6 bytes
-
-  """
-
-const old_table = "ATTEMPT       START\n{"a row from last night\n".repeat(20)}"
-
-fn with_tool(scene: fn()) {
-  scenarios.run(main, autostart: false, files: [("night.log", night), ("logs/a", "")], scene)
-}
-
-fn refusal(message: Str) -> CommandResult {
-  CommandResult { exit_code: 2, stderr: "bootsplit: {message}\n" }
+import ./tests/helpers {
+  any_options_for, closed_output, kernel_options, night, night_markers, night_options, night_table,
+  old_table, refusal, result_of, with_disk_failing_after, with_tool,
 }
 
 fn not_a_table(path: Str) -> CommandResult {
   refusal("--save \"{path}\": it isn't a table, so it was left as it is")
-}
-
-fn result_of(process: scenarios.HostProcess) -> CommandResult {
-  exit_code = process.wait_for_exit(1m) else panic("the tool should have ended")
-  CommandResult { exit_code, stdout: process.stdout(), stderr: process.stderr() }
 }
 
 test "a capture is read from a file or from standard input" with scenarios {
@@ -618,15 +573,6 @@ test "a read that fails after any byte finishes the table for the bytes before i
   expect Stdout.out.utf8() == model.output(night_markers, received, has_times_option: times)
 }
 
-// In `run`, this many calls to the disk succeed, and the next fails. Asking a file's size doesn't
-// count.
-fn with_disk_failing_after(calls: Int, run: fn() -> CommandResult) -> CommandResult {
-  scenarios.main_host().edit_disk(disk => { disk.failing_calls = [calls] })
-  result = run()
-  scenarios.main_host().edit_disk(disk => { disk.failing_calls = [] })
-  result
-}
-
 // Returns the number of bytes that the totals say were read.
 fn reported_size(output: Str) -> Int? {
   totals = try output.cut_text(" bytes: ").0.cut_last(' ').1
@@ -813,31 +759,6 @@ test "only a file can be followed" with scenarios {
     expect result.stdout == ""
     expect run_command("-b x --follow logs") == refusal(`"logs": it's a folder`)
   })
-}
-
-// Spells the markers as options, by long and short names. The kinds are mixed together, with each
-// kind's markers still in order, and some are then given again.
-fn any_options_for(markers: [Marker]) -> Text {
-  var left = copy markers, given = List<Marker>()
-  while not left.is_empty() {
-    kind = sim.one_of(left).kind
-    given.push(left.remove(left.find_where(marker => marker.kind == kind) else panic("it's there")))
-    if Sim.below(4) == 0 { given.push(sim.one_of(given)) }
-  }
-
-  given
-    .map(marker => {
-      name = match marker.kind {
-        :banner => sim.one_of(["-b ", "--banner ", "--banner="])
-        :panic => sim.one_of(["-p ", "--panic ", "--panic="])
-        :hang => sim.one_of(["--hang ", "--hang="])
-        :ready => sim.one_of(["-r ", "--ready ", "--ready="])
-        :stage => sim.one_of(["-s ", "--stage ", "--stage="])
-      }
-
-      "{name}{shlex.join([system.decode_file_name(marker.text)])}"
-    })
-    .join(" ")
 }
 
 type Source = file | standard_input | slow_pipe | growing_file
@@ -1194,8 +1115,6 @@ test "the table's end is saved even if it can't be printed" with scenarios {
     expect read_file("table.txt") == night_table
   })
 }
-
-const closed_output = "bootsplit: the table is incomplete: \"standard output\": it's closed\n"
 
 test "closing the window just after a boot doesn't cost the saved table its end" with scenarios {
   with_tool(() => {

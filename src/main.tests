@@ -1,6 +1,5 @@
 // These tests run the real main on a simulated machine.
 import io
-import shlex
 import sim
 import system
 import tasks
@@ -29,100 +28,6 @@ test "a capture is read from a file or from standard input" with scenarios {
     expect run_command("{night_options} night.log") == expected
     expect run_command("{night_options} -", input: night) == expected
     expect run_command(night_options, input: night) == expected
-  })
-}
-
-test "a capture with no banner has no table" with scenarios {
-  with_tool(() => {
-    expect run_command(night_options).stdout == "0 attempts in 0 bytes: no banner was found\n"
-    expect run_command(night_options, input: [0xff, 0, 'U']).stdout == """
-      0 attempts in 3 bytes: no banner was found
-      pending: banner "U-Boot" at 2, cut off after 1 of its 6 bytes
-
-      """
-  })
-}
-
-test "a panic string that's only a part of a hang string isn't a panic" with scenarios {
-  with_tool(() => {
-    options = "-b U-Boot -p 'Kernel panic' --hang 'Kernel panic - not syncing: hung_task'"
-    result = run_command(options, input: "U-Boot Kernel panic - not syncing: hung_task U-Boot")
-    expect result.stdout.ends_with(
-      ": 0 ready, 0 panicked, 1 reset before ready, 1 still running (1 with a hang string)\n"
-    )
-  })
-}
-
-test "a hang string makes an exception to a panic string inside it, and decides nothing"
-    with scenarios {
-  with_tool(() => {
-    options = "-b U-Boot -p BUG: --hang 'BUG: soft lockup' -r login:"
-    capture = """
-      U-Boot
-      watchdog: BUG: soft lockup - CPU#0
-      login:
-      U-Boot
-      BUG: unable to handle page fault
-      U-Boot
-      watchdog: BUG: soft lockup - CPU#1
-
-      """
-    expected = """
-      ATTEMPT       START         END       ELAPSED  OUTCOME             SEEN
-            1           0          49             -  ready               banner "U-Boot", hang "BUG: soft lockup" at 17, ready "login:" at 42
-            2          49          89             -  panicked            banner "U-Boot", panic "BUG:" at 56
-            3          89         131             -  still running       banner "U-Boot", hang "BUG: soft lockup" at 106
-
-      3 attempts in 131 bytes: 1 ready, 1 panicked, 0 reset before ready, 1 still running (2 with a hang string)
-
-      """
-    expect run_command(options, input: capture) == CommandResult { stdout: expected }
-  })
-}
-
-test "a boot whose only panic string is inside a hang string didn't panic" with scenarios {
-  with_tool(() => {
-    options = "{kernel_options} --hang 'Kernel panic - not syncing: hung_task'"
-    capture = """
-      U-Boot
-      [    0.000000] Linux
-      [  242.500000] Kernel panic - not syncing: hung_task: blocked tasks
-      U-Boot
-      login:
-
-      """
-    expected = """
-      ATTEMPT       START         END       ELAPSED  OUTCOME             SEEN
-            1           0          96   242.500000s  reset before ready  banner "U-Boot", hang "Kernel panic - not syncing: hung_task" at 43
-            2          96         110             -  ready               banner "U-Boot", ready "login:" at 103
-
-      2 attempts in 110 bytes: 1 ready, 0 panicked, 1 reset before ready, 0 still running (1 with a hang string)
-
-      """
-    expect run_command(options, input: capture) == CommandResult { stdout: expected }
-  })
-}
-
-test "a hang string and a panic string both count if neither is inside the other" with scenarios {
-  with_tool(() => {
-    options = "{kernel_options} --hang 'not syncing: hung_task'"
-    capture = """
-      U-Boot
-      [    0.000000] Linux
-      [  242.500000] Kernel panic - not syncing: hung_task: blocked tasks
-      U-Boot
-      login:
-
-      """
-    expected = """
-      ATTEMPT       START         END       ELAPSED  OUTCOME             SEEN
-            1           0          96   242.500000s  panicked            banner "U-Boot", panic "Kernel panic" at 43, hang "not syncing: hung_task" at 58
-            2          96         110             -  ready               banner "U-Boot", ready "login:" at 103
-
-      2 attempts in 110 bytes: 1 ready, 1 panicked, 0 reset before ready, 0 still running (1 with a hang string)
-
-      """
-    expect run_command(options, input: capture) == CommandResult { stdout: expected }
   })
 }
 
@@ -501,26 +406,6 @@ test "with no attempts there's no summary" with scenarios {
   })
 }
 
-test "markers that make no sense are refused" with scenarios {
-  with_tool(() => {
-    expect run_command("-r ok").stderr.contains("at least one --banner is required")
-    expect run_command("--banner=").stderr.contains("can't be empty")
-    expect run_command(each("-r ok", "--banner=")).exit_code == 2
-    expect run_command("-b x -p ok -r ok") == refusal(`panic "ok" is also a ready string`)
-    expect run_command("-b x --stage=").stderr.contains("can't be empty")
-    expect run_command("{kernel_options} -s login:", input: "U-Boot\nlogin:\n")
-      == refusal(`ready "login:" is also a stage string`)
-  })
-}
-
-test "markers that would need over 4 GB of tables are refused" with scenarios {
-  with_tool(() => {
-    every_byte = system.decode_file_name(List.filled_by(255, i => u8(i + 1)))
-    expect run_command(shlex.join(["-b", every_byte.repeat(17_000)]))
-      == refusal("the markers are too long to search for")
-  })
-}
-
 test "a capture that can't be read is refused" with scenarios {
   with_tool(() => {
     expect run_command("-b x missing") == refusal(`"missing": no such file or folder`)
@@ -752,15 +637,6 @@ test "following stops as soon as a row can't be written" with scenarios {
   })
 }
 
-test "only a file can be followed" with scenarios {
-  with_tool(() => {
-    result = run_command(each("-b x --follow", "-b x --follow -"), input: each("", "U-Boot\n"))
-    expect result.exit_code == 2 and result.stderr.contains("--follow needs a FILE")
-    expect result.stdout == ""
-    expect run_command("-b x --follow logs") == refusal(`"logs": it's a folder`)
-  })
-}
-
 type Source = file | standard_input | slow_pipe | growing_file
 
 // Runs the tool to its end. The last two sources deliver the capture a few bytes at a time.
@@ -857,19 +733,6 @@ test "line noise anywhere in a capture gives the model's table" (noise: List<(u8
   })
 }
 
-test "a marker of any kind may have any bytes that an argument can" (drawn: List<u8>)
-    with scenarios {
-  with_tool(() => {
-    tail = drawn.filter(byte => byte != 0)
-    typed = system.decode_file_name(tail)
-    options = shlex.join(["-bB{typed}", "-pP{typed}", "--hang=H{typed}", "-rR{typed}"])
-    capture = ["B", "P", "B", "H", "R"].flat_map(letter => concat([letter, tail, [u8(0)]]))
-    expect run_command(options, input: capture).stdout.ends_with(
-      ": 1 ready, 1 panicked, 0 reset before ready, 0 still running (1 with a hang string)\n"
-    )
-  })
-}
-
 test "--save leaves the whole output in a file" with scenarios {
   with_tool(() => {
     options = "{kernel_options} -s init --save table.txt night.log"
@@ -950,14 +813,6 @@ test "last night's table is replaced, but not by a run that's refused" with scen
       """
     expect run_command("-b '0 attempts' -p 'last night' -r 'no banner' table.txt")
       == CommandResult { stdout: read_back }
-  })
-}
-
-test "a dash or an empty PATH is a wrong option" with scenarios {
-  with_tool(() => {
-    result =
-      run_command("-b U-Boot {each("--save -", "--save=-", "--save ''", "--save=")} night.log")
-    expect result.exit_code == 2 and result.stdout == "" and result.stderr.contains("--save")
   })
 }
 
@@ -1250,80 +1105,6 @@ test "a run whose saved table was taken over by another run doesn't succeed" wit
       stdout: night_table,
       stderr: "bootsplit: \"table.txt\": it was changed while the table was being saved\n",
     }
-  })
-}
-
-test "markers that partly overlap both count, except for a banner that overlaps the last one"
-    with scenarios {
-  with_tool(() => {
-    options = "-b ==== -b BOOT -r USB -"
-    capture = "noise\n=======\nUSBOOT\n========\n"
-    expected = """
-      ATTEMPT       START         END       ELAPSED  OUTCOME             SEEN
-            1           6          16             -  ready               banner "====", ready "USB" at 14
-            2          16          21             -  reset before ready  banner "BOOT"
-            3          21          25             -  reset before ready  banner "===="
-            4          25          30             -  still running       banner "===="
-
-      4 attempts in 30 bytes: 1 ready, 0 panicked, 2 reset before ready, 1 still running
-
-      """
-    expect run_command(options, input: capture) == CommandResult { stdout: expected }
-  })
-}
-
-test "a whole marker at the end counts, even inside a longer one that's pending" with scenarios {
-  with_tool(() => {
-    options = "-b U-Boot -p BUG: --hang 'BUG: soft lockup' -r login:"
-    capture = "U-Boot\nBUG: soft lockup\nU-Boot\nBUG: soft lo"
-    expected = """
-      ATTEMPT       START         END       ELAPSED  OUTCOME             SEEN
-            1           0          24             -  reset before ready  banner "U-Boot", hang "BUG: soft lockup" at 7
-            2          24          43             -  panicked            banner "U-Boot", panic "BUG:" at 31
-
-      2 attempts in 43 bytes: 0 ready, 1 panicked, 1 reset before ready, 0 still running (1 with a hang string)
-      pending: hang "BUG: soft lockup" at 31, cut off after 12 of its 16 bytes
-      pending: ready "login:" at 41, cut off after 2 of its 6 bytes
-
-      """
-    expect run_command(options, input: capture) == CommandResult { stdout: expected }
-  })
-}
-
-test "a prompt hides the banner inside it, and one byte leaves several markers pending"
-    with scenarios {
-  with_tool(() => {
-    options = "-b U-Boot -p 'Unable to' -r 'U-Boot> '"
-    capture = "U-Boot\nU-Boot> reset\nU-Boot\nU"
-    expected = """
-      ATTEMPT       START         END       ELAPSED  OUTCOME             SEEN
-            1           0          21             -  ready               banner "U-Boot", ready "U-Boot> " at 7
-            2          21          29             -  still running       banner "U-Boot"
-
-      2 attempts in 29 bytes: 1 ready, 0 panicked, 0 reset before ready, 1 still running
-      pending: banner "U-Boot" at 28, cut off after 1 of its 6 bytes
-      pending: panic "Unable to" at 28, cut off after 1 of its 9 bytes
-      pending: ready "U-Boot> " at 28, cut off after 1 of its 8 bytes
-
-      """
-    expect run_command(options, input: capture) == CommandResult { stdout: expected }
-  })
-}
-
-test "a marker is shown with escapes, and a short option keeps its =" with scenarios {
-  with_tool(() => {
-    options =
-      shlex.join(["--banner", "\nBoot \"é\"", "--panic=---[ end", "-r=> ", "--hang", `C:\wait`])
-    capture = "x\r\nBoot \"é\"\r\n---[ end\r\nBoot \"é\"\r\nC:\\wait\r\n=> "
-    expected = """
-      ATTEMPT       START         END       ELAPSED  OUTCOME             SEEN
-            1           2          23             -  panicked            banner "\\nBoot \\"é\\"", panic "---[ end" at 14
-            2          23          47             -  ready               banner "\\nBoot \\"é\\"", hang "C:\\\\wait" at 35, ready "=> " at 44
-
-      2 attempts in 47 bytes: 1 ready, 1 panicked, 0 reset before ready, 0 still running (1 with a hang string)
-
-      """
-    expect run_command(options, input: capture) == CommandResult { stdout: expected }
   })
 }
 

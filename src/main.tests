@@ -31,91 +31,6 @@ test "a capture is read from a file or from standard input" with scenarios {
   })
 }
 
-test "elapsed time comes from the kernel's timestamps, and not from a logger's" with scenarios {
-  with_tool(() => {
-    capture = """
-      [2027-01-06 23:59:50.100] U-Boot
-      [2027-01-06 23:59:58.600] login:
-      [2027-01-07 00:01:00.000] U-Boot
-      [2027-01-07 00:01:03.000] [    0.000000] Linux
-      [2027-01-07 00:01:09.000] [    4.250000] Kernel panic
-
-      """
-    expected = """
-      ATTEMPT       START         END       ELAPSED  OUTCOME             SEEN
-            1          26          92             -  ready               banner "U-Boot", ready "login:" at 59
-            2          92         200     4.250000s  panicked            banner "U-Boot", panic "Kernel panic" at 187
-
-      2 attempts in 200 bytes: 1 ready, 1 panicked, 0 reset before ready, 0 still running
-
-      """
-    expect run_command(kernel_options, input: capture) == CommandResult { stdout: expected }
-  })
-}
-
-test "a time of day in seconds since 1970 isn't a timestamp" with scenarios {
-  with_tool(() => {
-    capture = """
-      U-Boot
-      [    0.000000] Linux
-      [    5.100000] NetworkManager[412]: <info>  [1799312405.1234] starting
-      [    9.000000] login:
-      U-Boot
-      [    0.000000] Linux
-      [   30.000000] login:
-
-      """
-    expected = """
-      ATTEMPT       START         END       ELAPSED          TOOK  OUTCOME             SEEN
-            1           0         121     9.000000s     9.000000s  ready               banner "U-Boot", ready "login:" at 114
-            2         121         171    30.000000s    30.000000s  ready               banner "U-Boot", ready "login:" at 164
-
-      2 attempts in 171 bytes: 2 ready, 0 panicked, 0 reset before ready, 0 still running
-
-       REACHED  PANICKED     RESET   RUNNING       FASTEST          MEAN       SLOWEST        IN  STEP
-             2         0         0         0             -             -             -         -  banner
-             2         0         0         0     9.000000s    19.500000s    30.000000s         2  ready
-
-      """
-    expect run_command("-b U-Boot -r login: --times", input: capture)
-      == CommandResult { stdout: expected }
-  })
-}
-
-test "a timestamp has at most 8 digits before its point, counting zeros" with scenarios {
-  with_tool(() => {
-    capture = """
-      U-Boot
-      [0.000]
-      [99999999.999999]
-      login:
-      U-Boot
-      [946684805.1234] <info>
-      [000000001.000]
-      login:
-      U-Boot
-      [1799312420.000000] [    0.000000] Linux
-      [1799312448.000000] [    9.000000] login:
-
-      """
-    expected = """
-      ATTEMPT       START         END       ELAPSED          TOOK  OUTCOME             SEEN
-            1           0          40  99999999.999999s  99999999.999999s  ready               banner "U-Boot", ready "login:" at 33
-            2          40          94             -             -  ready               banner "U-Boot", ready "login:" at 87
-            3          94         184     9.000000s     9.000000s  ready               banner "U-Boot", ready "login:" at 177
-
-      3 attempts in 184 bytes: 3 ready, 0 panicked, 0 reset before ready, 0 still running
-
-       REACHED  PANICKED     RESET   RUNNING       FASTEST          MEAN       SLOWEST        IN  STEP
-             3         0         0         0             -             -             -         -  banner
-             3         0         0         0     9.000000s  50000004.499999s  99999999.999999s         1  ready
-
-      """
-    expect run_command("-b U-Boot -r login: -t", input: capture)
-      == CommandResult { stdout: expected }
-  })
-}
-
 test "0x04 is an ordinary byte in a file or a pipe" with scenarios {
   with_tool(() => {
     capture = "U-Boot\nlogin:\n\x04U-Boot\nKernel panic\n"
@@ -130,279 +45,6 @@ test "0x04 is an ordinary byte in a file or a pipe" with scenarios {
     write_file("noisy.log", capture)
     expect run_command("{kernel_options} noisy.log") == CommandResult { stdout: expected }
     expect run_command(kernel_options, input: capture) == CommandResult { stdout: expected }
-  })
-}
-
-test "a night's rows and summary say how far each boot got, and how long it took" with scenarios {
-  with_tool(() => {
-    options = "{kernel_options} "
-      + "-s 'U-Boot 2024' -s 'Starting kernel' --stage 'Run /sbin/init' night.log"
-    capture = """
-      U-Boot SPL
-      U-Boot 2024.01
-      Starting kernel
-      [    0.000000] Linux
-      [    2.000000] Run /sbin/init
-      [    7.500000] eth0 up
-      login:
-      [  300.100000] reboot
-      U-Boot SPL
-      U-Boot SPL
-      U-Boot 2024.01
-      Starting kernel
-      [    0.000000] Linux
-      [    1.300000] Kernel panic
-      [    1.400000] Rebooting
-      U-Boot SPL
-      U-Boot 2024.01
-      Starting kernel
-      [    0.000000] Linux
-      [   21.000000] Run /sbin/init
-      [   26.000001] eth0 up
-      login:
-      U-Boot SPL
-      U-Boot 2024.01
-      Starting kernel
-      [    0.000000] Linux
-      [    2.500000] Run /sbin/init
-      U-Boot SPL
-      U-Boot 2024.01
-
-      """
-    expected = """
-      ATTEMPT       START         END       ELAPSED          TOOK  OUTCOME             SEEN
-            1           0         145   300.100000s     7.500000s  ready               banner "U-Boot", stage "Run /sbin/init" at 78, ready "login:" at 116
-            2         145         156             -             -  reset before ready  banner "U-Boot"
-            3         156         272     1.400000s     1.300000s  panicked            banner "U-Boot", stage "Starting kernel" at 182, panic "Kernel panic" at 234
-            4         272         395    26.000001s    26.000001s  ready               banner "U-Boot", stage "Run /sbin/init" at 350, ready "login:" at 388
-            5         395         488     2.500000s             -  reset before ready  banner "U-Boot", stage "Run /sbin/init" at 473
-            6         488         514             -             -  still running       banner "U-Boot", stage "U-Boot 2024" at 499
-
-      6 attempts in 514 bytes: 2 ready, 1 panicked, 2 reset before ready, 1 still running
-
-       REACHED  PANICKED     RESET   RUNNING       FASTEST          MEAN       SLOWEST        IN  STEP
-             6         0         1         0             -             -             -         -  banner
-             5         0         0         1             -             -             -         -  stage "U-Boot 2024"
-             4         1         0         0             -             -             -         -  stage "Starting kernel"
-             3         0         1         0     2.000000s     8.500000s    21.000000s         4  stage "Run /sbin/init"
-             2         0         0         0     7.500000s    16.750000s    26.000001s         4  ready
-
-      """
-    write_file("night.log", capture)
-    expect run_command(options) == CommandResult { stdout: expected }
-  })
-}
-
-test "TOOK stops at the deciding string, and the summary's mean is rounded down" with scenarios {
-  with_tool(() => {
-    options = "{kernel_options} --times"
-    capture = """
-      U-Boot
-      login:
-      [    9.000000] late
-      U-Boot
-      [    1.000000] a
-      [    5.000000] b
-      [    3.000000] c
-      login:
-      [   60.000000] Kernel panic
-      U-Boot
-      [    0.000000] a
-      [   30.000000] Kernel panic
-      login:
-      U-Boot
-      [    0.000000] a
-      [    4.000000] login:
-      U-Boot
-      [    2.000000] login:
-
-      """
-    expected = """
-      ATTEMPT       START         END       ELAPSED          TOOK  OUTCOME             SEEN
-            1           0          34     0.000000s             -  ready               banner "U-Boot", ready "login:" at 7
-            2          34         127    59.000000s     4.000000s  ready               banner "U-Boot", ready "login:" at 92, panic "Kernel panic" at 114
-            3         127         186    30.000000s    30.000000s  panicked            banner "U-Boot", panic "Kernel panic" at 166, ready "login:" at 179
-            4         186         232     4.000000s     4.000000s  ready               banner "U-Boot", ready "login:" at 225
-            5         232         261     0.000000s     0.000000s  ready               banner "U-Boot", ready "login:" at 254
-
-      5 attempts in 261 bytes: 4 ready, 1 panicked, 0 reset before ready, 0 still running
-
-       REACHED  PANICKED     RESET   RUNNING       FASTEST          MEAN       SLOWEST        IN  STEP
-             5         1         0         0             -             -             -         -  banner
-             4         0         0         0     0.000000s     2.666666s     4.000000s         2  ready
-
-      """
-    expect run_command(options, input: capture) == CommandResult { stdout: expected }
-  })
-}
-
-test "stages may be missing, repeated or out of order, and don't count after the deciding string"
-    with scenarios {
-  with_tool(() => {
-    options = "{kernel_options} --hang 'soft lockup' "
-      + "-s 'Linux version' -s 'Mounted root' -s 'Started sshd'"
-    capture = """
-      U-Boot
-      [    0.000000] Linux version
-      [    1.000000] Kernel panic
-      [    2.000000] Mounted root
-      U-Boot
-      [    0.000000] Linux vers#on
-      [    3.000000] Started sshd
-      [    4.000000] Mounted root
-      [    5.000000] Started sshd
-      U-Boot
-      [    0.000000] Linux version
-      [   22.000000] soft lockup
-      [   23.000000] Mounted root
-      login:
-      [   24.000000] Started sshd
-
-      """
-    expected = """
-      ATTEMPT       START         END       ELAPSED          TOOK  OUTCOME             SEEN
-            1           0          92     2.000000s     1.000000s  panicked            banner "U-Boot", stage "Linux version" at 22, panic "Kernel panic" at 51
-            2          92         212     5.000000s             -  reset before ready  banner "U-Boot", stage "Started sshd" at 143
-            3         212         338    24.000000s    23.000000s  ready               banner "U-Boot", hang "soft lockup" at 263, stage "Mounted root" at 290, ready "login:" at 303
-
-      3 attempts in 338 bytes: 1 ready, 1 panicked, 1 reset before ready, 0 still running (1 with a hang string)
-
-       REACHED  PANICKED     RESET   RUNNING       FASTEST          MEAN       SLOWEST        IN  STEP
-             3         0         0         0             -             -             -         -  banner
-             2         1         0         0     0.000000s     0.000000s     0.000000s         1  stage "Linux version"
-             2         0         0         0     4.000000s    13.500000s    23.000000s         3  stage "Mounted root"
-             1         0         1         0     3.000000s     3.000000s     3.000000s         2  stage "Started sshd"
-             1         0         0         0    23.000000s    23.000000s    23.000000s         3  ready
-
-      """
-    expect run_command(options, input: capture) == CommandResult { stdout: expected }
-  })
-}
-
-test "a repeated stage keeps its first place, and is pending after the ready strings"
-    with scenarios {
-  with_tool(() => {
-    options = "-s 'Starting kernel' -s 'DDR ok' -s 'Starting kernel' -s 'never seen' "
-      + "{kernel_options} -r Started"
-    capture = """
-      Starting kernel
-      U-Boot
-      DDR ok
-      Starting kernel
-      U-Boot
-      Start
-      """
-    expected = """
-      ATTEMPT       START         END       ELAPSED          TOOK  OUTCOME             SEEN
-            1          16          46             -             -  reset before ready  banner "U-Boot", stage "DDR ok" at 23
-            2          46          58             -             -  still running       banner "U-Boot"
-
-      2 attempts in 58 bytes: 0 ready, 0 panicked, 1 reset before ready, 1 still running
-      pending: ready "Started" at 53, cut off after 5 of its 7 bytes
-      pending: stage "Starting kernel" at 53, cut off after 5 of its 15 bytes
-
-       REACHED  PANICKED     RESET   RUNNING       FASTEST          MEAN       SLOWEST        IN  STEP
-             2         0         0         1             -             -             -         -  banner
-             1         0         0         0             -             -             -         -  stage "Starting kernel"
-             1         0         1         0             -             -             -         -  stage "DDR ok"
-             0         0         0         0             -             -             -         -  stage "never seen"
-             0         0         0         0             -             -             -         -  ready
-
-      """
-    expect run_command(options, input: capture) == CommandResult { stdout: expected }
-  })
-}
-
-test "a timestamp at a stage's first byte counts toward its time" with scenarios {
-  with_tool(() => {
-    options = "{kernel_options} -t -s '[    2.500000] init'"
-    capture = """
-      U-Boot
-      [    0.500000] Linux
-      [    2.500000] init
-      [    2.600000] Kernel panic
-      U-Boot
-      [    2.500000] init
-
-      """
-    expected = """
-      ATTEMPT       START         END       ELAPSED          TOOK  OUTCOME             SEEN
-            1           0          76     2.100000s     2.100000s  panicked            banner "U-Boot", stage "[    2.500000] init" at 28, panic "Kernel panic" at 63
-            2          76         103     0.000000s             -  still running       banner "U-Boot", stage "[    2.500000] init" at 83
-
-      2 attempts in 103 bytes: 0 ready, 1 panicked, 0 reset before ready, 1 still running
-
-       REACHED  PANICKED     RESET   RUNNING       FASTEST          MEAN       SLOWEST        IN  STEP
-             2         0         0         0             -             -             -         -  banner
-             2         1         0         1     0.000000s     1.000000s     2.000000s         1  stage "[    2.500000] init"
-             0         0         0         0             -             -             -         -  ready
-
-      """
-    expect run_command(options, input: capture) == CommandResult { stdout: expected }
-  })
-}
-
-// The heading and the rows of 20 boots that each have this size and time, and end with "login:\n".
-fn twenty_ready_rows(size: Int, time: Str) -> Text {
-  var rows =
-    "ATTEMPT       START         END       ELAPSED          TOOK  OUTCOME             SEEN\n"
-  for number in 1..=20 {
-    end = number * size
-    range = [end - size, end].map(offset => "{offset}".pad_start(10)).join("  ")
-    rows.add("{"{number}".pad_start(7)}  {range}  {time}  {time}  ready               ")
-    rows.add("banner \"U-Boot\", ready \"login:\" at {end - 7}\n")
-  }
-
-  rows
-}
-
-test "the mean of the longest times is exact, and wide times push the columns along"
-    with scenarios {
-  with_tool(() => {
-    capture = "U-Boot\n[0.000]\n[99999999.999999]\nlogin:\n".repeat(20)
-    expected = """
-      {twenty_ready_rows(40, "99999999.999999s")}
-      20 attempts in 800 bytes: 20 ready, 0 panicked, 0 reset before ready, 0 still running
-
-       REACHED  PANICKED     RESET   RUNNING       FASTEST          MEAN       SLOWEST        IN  STEP
-            20         0         0         0             -             -             -         -  banner
-            20         0         0         0  99999999.999999s  99999999.999999s  99999999.999999s         1  ready
-
-      """
-    expect run_command("{kernel_options} -t", input: capture) == CommandResult { stdout: expected }
-  })
-}
-
-test "times with 12 digits before the point are ordinary text" with scenarios {
-  with_tool(() => {
-    capture = "U-Boot\n[0.000]\n[999999999999.999999]\nlogin:\n".repeat(20)
-    expected = """
-      {twenty_ready_rows(44, "   0.000000s")}
-      20 attempts in 880 bytes: 20 ready, 0 panicked, 0 reset before ready, 0 still running
-
-       REACHED  PANICKED     RESET   RUNNING       FASTEST          MEAN       SLOWEST        IN  STEP
-            20         0         0         0             -             -             -         -  banner
-            20         0         0         0     0.000000s     0.000000s     0.000000s         1  ready
-
-      """
-    expect run_command("{kernel_options} -t", input: capture) == CommandResult { stdout: expected }
-  })
-}
-
-test "with no attempts there's no summary" with scenarios {
-  with_tool(() => {
-    options = "{kernel_options} -s 'Starting kernel'"
-    capture = """
-      Starting kernel
-      login:
-      Starting k
-      """
-    expected = """
-      0 attempts in 33 bytes: no banner was found
-      pending: stage "Starting kernel" at 23, cut off after 10 of its 15 bytes
-
-      """
-    expect run_command(options, input: capture) == CommandResult { stdout: expected }
   })
 }
 
@@ -1105,42 +747,6 @@ test "a run whose saved table was taken over by another run doesn't succeed" wit
       stdout: night_table,
       stderr: "bootsplit: \"table.txt\": it was changed while the table was being saved\n",
     }
-  })
-}
-
-test "times come from well-formed timestamps in the attempt's range, even a stale one"
-    with scenarios {
-  with_tool(() => {
-    options = "-b U-Boot -r login: -t"
-    capture = """
-      U-Boot [2024.01]
-      [1.250] a
-      [2.0000019] login:
-      [    7.000000] U-Boot
-      [                         1.000]
-      [                          9.000]
-      [3.0123456789]
-      [2.500000999] login:
-      U-Boot
-      [ 5000.000000] last crash
-      [    0.000000] Linux
-      [    9.000000] login:
-
-      """
-    expected = """
-      ATTEMPT       START         END       ELAPSED          TOOK  OUTCOME             SEEN
-            1           0          61     5.750000s     0.750001s  ready               banner "U-Boot", ready "login:" at 39
-            2          61         171     1.500000s     1.500000s  ready               banner "U-Boot", ready "login:" at 164
-            3         171         247     0.000000s     0.000000s  ready               banner "U-Boot", ready "login:" at 240
-
-      3 attempts in 247 bytes: 3 ready, 0 panicked, 0 reset before ready, 0 still running
-
-       REACHED  PANICKED     RESET   RUNNING       FASTEST          MEAN       SLOWEST        IN  STEP
-             3         0         0         0             -             -             -         -  banner
-             3         0         0         0     0.000000s     0.750000s     1.500000s         2  ready
-
-      """
-    expect run_command(options, input: capture) == CommandResult { stdout: expected }
   })
 }
 

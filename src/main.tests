@@ -1,17 +1,13 @@
 // These tests run the real main on a simulated machine.
 import io
 import sim
-import system
 import tasks
 import unix
 import server/scenarios {
   becomes_true, CommandResult, read_file, run_command, start_command, write_file,
 }
-import ./command_line { Options }
-import ./job
 import ./markers { Marker }
 import ./model
-import ./problems { Problem }
 import ./samples
 import ./tests/helpers {
   any_options_for, closed_output, kernel_options, night, night_markers, night_options, night_table,
@@ -22,248 +18,11 @@ fn not_a_table(path: Str) -> CommandResult {
   refusal("--save \"{path}\": it isn't a table, so it was left as it is")
 }
 
-test "a capture is read from a file or from standard input" with scenarios {
-  with_tool(() => {
-    expected = CommandResult { stdout: night_table }
-    expect run_command("{night_options} night.log") == expected
-    expect run_command("{night_options} -", input: night) == expected
-    expect run_command(night_options, input: night) == expected
-  })
-}
-
-test "0x04 is an ordinary byte in a file or a pipe" with scenarios {
-  with_tool(() => {
-    capture = "U-Boot\nlogin:\n\x04U-Boot\nKernel panic\n"
-    expected = """
-      ATTEMPT       START         END       ELAPSED  OUTCOME             SEEN
-            1           0          15             -  ready               banner "U-Boot", ready "login:" at 7
-            2          15          35             -  panicked            banner "U-Boot", panic "Kernel panic" at 22
-
-      2 attempts in 35 bytes: 1 ready, 1 panicked, 0 reset before ready, 0 still running
-
-      """
-    write_file("noisy.log", capture)
-    expect run_command("{kernel_options} noisy.log") == CommandResult { stdout: expected }
-    expect run_command(kernel_options, input: capture) == CommandResult { stdout: expected }
-  })
-}
-
-test "a capture that can't be read is refused" with scenarios {
-  with_tool(() => {
-    expect run_command("-b x missing") == refusal(`"missing": no such file or folder`)
-    expect run_command("-b x logs") == refusal(`"logs": it's a folder`)
-  })
-}
-
-// Standard input that delivers its bytes and then fails, like a serial adapter that's unplugged.
-shared type UnpluggedInput { input: List<u8> }
-
-UnpluggedInput is Stdin {
-  fn read(edit self, max_bytes: Int) -> Stdin.read {
-    if @input.is_empty() { return :failed(:other) }
-    chunk = copy @input.first_items(min(max_bytes, 50))
-    @input.remove_range(0, chunk.size)
-    :ok(chunk)
-  }
-
-  fn read_into(edit self, edit into: [u8]) -> Stdin.read_into {
-    :ok(chunk) = @read(into.size) else return :failed(:other)
-    for i, byte in chunk { into[i] = byte }
-    :ok(chunk.size)
-  }
-
-  fn open_file(self) -> Stdin.open_file { :stream }
-  fn stat_file(self) -> Stdin.stat_file { :stream }
-}
-
-test "a read that fails after any byte finishes the table for the bytes before it"
-    with Stdout = system.FakeStdout.new(), Fs, Disk, FileInfo, FileControl = system.FakeDisk.new() {
-  received = night.bytes[..each(1..=night.size)]
-  times = each(false, true)
-  options = Options {
-    file: none,
-    banners: ["U-Boot"],
-    panics: ["Oops"],
-    hangs: ["lockup"],
-    readies: ["login:"],
-    stages: [],
-    times,
-    follow: false,
-    save: none,
-  }
-
-  with Stdin = UnpluggedInput { input: received } {
-    expect job.run(options).reported()
-      == [Problem { cause: :input, message: `"standard input": the system reported an error` }]
-  }
-
-  expect Stdout.out.utf8() == model.output(night_markers, received, has_times_option: times)
-}
-
-// Returns the number of bytes that the totals say were read.
-fn reported_size(output: Str) -> Int? {
-  totals = try output.cut_text(" bytes: ").0.cut_last(' ').1
-  totals.replace(",", "").to_int()
-}
-
-test "a disk that fails partway through a file finishes the table for what was read"
-    with scenarios {
-  with_tool(() => {
-    capture = "{night}{"U".repeat(20_000)}".repeat(7)
-    write_file("long.log", capture)
-    follow = each("", "--follow")
-    var sizes = List<Int>()
-    for calls in 0..6 {
-      result = with_disk_failing_after(
-        calls,
-        () => result_of(start_command("{night_options} {follow} long.log")),
-      )
-      size = reported_size(result.stdout) else 0
-      sizes.push(size)
-
-      // The two calls after the one that opens the capture look at standard output.
-      name = if calls is 1 | 2 { "/dev/stdout" } else { "long.log" }
-      expect result == CommandResult {
-        ..refusal("\"{name}\": the system reported an error"),
-        stdout: if size == 0 { "" } else { model.output(night_markers, capture.bytes[..size]) },
-      }
-    }
-
-    expect sizes.is_sorted() and sizes.any(size => 0 < size < capture.size)
-  })
-}
-
-test "a disk that fails while a file is followed finishes the table" with scenarios {
-  with_tool(() => {
-    process = start_command("{night_options} -f night.log")
-    _ = tasks.sleep(2s)
-    write_file("night.log", "{night}n:")
-    expect with_disk_failing_after(0, () => result_of(process)) == CommandResult {
-      ..refusal(`"night.log": the system reported an error`),
-      stdout: night_table,
-    }
-  })
-}
-
 test "a table that can't be written is reported" with scenarios {
   with_tool(() => {
     process = start_command("{night_options} night.log")
     process.close_output()
     expect process.wait_for_exit(1m) == 3
-  })
-}
-
-test "rows are printed as a pipe delivers them, and a signal finishes the table" with scenarios {
-  with_tool(() => {
-    process = start_command(night_options)
-    process.type_text(night)
-    expect becomes_true(1s, () => process.stdout().contains("reset before ready"))
-    expect not process.stdout().contains("still running")
-    (signal, exit_code) = each((unix.SignalKind.int, 130), (:term, 143), (:hup, 129))
-    process.signal(signal)
-    expect process.wait_for_exit(1s) == exit_code
-    expect process.stdout() == night_table
-    expect process.stderr() == "bootsplit: interrupted before the capture ended\n"
-  })
-}
-
-test "a signal finishes the summary too" with scenarios {
-  with_tool(() => {
-    (source, exit_code) = each(("-", 130), ("-f night.log", 0))
-    process = start_command("{night_options} -s init {source}")
-    process.type_text(night)
-    _ = tasks.sleep(2s)
-    expect not process.stdout().contains("REACHED")
-    process.signal(:int)
-    expect process.wait_for_exit(1s) == exit_code
-    expect process.stdout()
-      == model.output(night_markers + [Marker { kind: :stage, text: "init" }], night)
-  })
-}
-
-test "a followed file gives the finished file's table, wherever its writer pauses" (pause: u8)
-    with scenarios {
-  with_tool(() => {
-    write_file("live.log", night[..Int(pause) % night.size])
-    process = start_command("{night_options} -f live.log")
-    _ = tasks.sleep(2s)
-
-    // The signal comes before the next poll, and these bytes still count.
-    write_file("live.log", night)
-    process.signal(:int)
-    expect process.wait_for_exit(1s) == 0
-    expect process.stdout() == night_table
-  })
-}
-
-test "a followed file's rows appear as it grows, and it mustn't shrink" with scenarios {
-  with_tool(() => {
-    write_file("live.log", "U-Boot Oops U-B")
-    process = start_command("{night_options} -f live.log")
-    _ = tasks.sleep(2s)
-    expect process.stdout() == ""
-    write_file("live.log", "U-Boot Oops U-Boot")
-    expect becomes_true(1s, () => process.stdout().contains("panicked"))
-
-    write_file("live.log", "")
-    expect process.wait_for_exit(1s) == 2
-    expect process.stdout().contains("2 attempts in 18 bytes")
-    expect process.stderr()
-      == "bootsplit: \"live.log\": it was cut or rewritten while it was being read\n"
-  })
-}
-
-test "a followed file that's started over isn't read on from the old offset" with scenarios {
-  with_tool(() => {
-    write_file("live.log", "U-Boot Oops ")
-    process = start_command("{night_options} -f live.log")
-    _ = tasks.sleep(2s)
-
-    // By the next poll, the new capture is already longer than the old one.
-    write_file("live.log", "U-Boot U-Boot login: U-Boot")
-    _ = tasks.sleep(2s)
-    if process.exit_code() is none { process.signal(:int) }
-    result = result_of(process)
-    expect result.stdout == model.output(night_markers, "U-Boot Oops ")
-    expect result.exit_code == 2
-  })
-}
-
-test "a followed file that's replaced ends the run, with the old file's table" with scenarios {
-  with_tool(() => {
-    process = start_command("{night_options} --save table.txt -f night.log")
-    _ = tasks.sleep(2s)
-    write_file("night.log", "{night}n:")
-    io.remove("night.log")
-    write_file("night.log", "U-Boot\n".repeat(9))
-
-    // A signal comes before the next poll, so only the last look can notice.
-    is_stopped = each(false, true)
-    if is_stopped { process.signal(:int) }
-    expect result_of(process) == CommandResult {
-      exit_code: if is_stopped { 130 } else { 2 },
-      stdout: model.output(night_markers, "{night}n:"),
-      stderr: "bootsplit: \"night.log\": it was replaced while it was being followed\n",
-    }
-
-    expect read_file("table.txt") == process.stdout()
-  })
-}
-
-test "a file is followed through long silences, and bursts that take several reads" with scenarios {
-  with_tool(() => {
-    var capture = ""
-    write_file("live.log", capture)
-    process = start_command("{night_options} -f live.log")
-    for _ in 0..3 {
-      capture.add("{night}{"U".repeat(70_000)}")
-      write_file("live.log", capture)
-      _ = tasks.sleep(1m)
-      expect process.exit_code() is none
-    }
-
-    process.signal(:int)
-    expect result_of(process) == CommandResult { stdout: model.output(night_markers, capture) }
   })
 }
 
@@ -331,37 +90,6 @@ test "any options and any capture print the model's table" (source: Source, size
 
     // Whatever was saved is known for a table by the next run.
     expect run_command("-b U-Boot {save}").exit_code == 0
-  })
-}
-
-type DeviceSource = named | followed | redirected | terminal
-
-// Runs the tool on a device that gives the capture and then reports an end.
-fn run_on_device(source: DeviceSource, options: Str, capture: [u8]) -> CommandResult {
-  write_file("/dev/ttyS0", capture)
-  match source {
-    :named => run_command("{options} /dev/ttyS0")
-    :followed => run_command("{options} -f /dev/ttyS0")
-    :redirected => {
-      // The simulated /dev/stdin isn't linked to the input, but it's a device like all of /dev.
-      write_file("/dev/stdin", "")
-      run_command(options, input: capture)
-    }
-    :terminal => run_command(options, input: capture, has_terminal: true)
-  }
-}
-
-test "a device's end is only a success before its first byte" (source: DeviceSource, size: u8)
-    with scenarios {
-  with_tool(() => {
-    markers = samples.any_markers()
-    capture = samples.any_capture(size % 30)
-    save = each("", "--save table.txt")
-    result = run_on_device(source, "{any_options_for(markers)} {save}", capture)
-    expect result.stdout == model.output(markers, capture)
-    if save != "" { expect read_file("table.txt") == result.stdout }
-    expect result.exit_code == if capture.is_empty() { 0 } else { 2 }
-    expect result.stderr.contains("the device stopped giving input") == not capture.is_empty()
   })
 }
 

@@ -1,17 +1,17 @@
 #!/usr/bin/env python3
-# Has the built program, $PROGRAM, follow a real file whose name then goes to another, or to none.
+# Has the built program follow a real file whose name then goes to another, or to none.
 import itertools
 import os
 import shutil
 import signal
-import subprocess
-import tempfile
 import time
 from pathlib import Path
 
-COMMAND = [os.environ["PROGRAM"], "-b", "U-Boot", "-r", "login:"]
+from harness import Tool, check, in_empty_folder, table_of
+
+OPTIONS = ["-b", "U-Boot", "-r", "login:"]
 FIRST, REST = b"U-Boot\nlogin:\nU-Boot\nlog", b"in:\n"
-TABLE = subprocess.run(COMMAND, input=FIRST + REST, stdout=subprocess.PIPE, check=True).stdout
+TABLE = table_of(FIRST + REST, OPTIONS)
 
 
 def new_file(path):
@@ -48,40 +48,34 @@ OTHER_CHANGES = {
 
 def follow(change, is_link, pause):
     """Sends SIGINT that long after the change, or never if the pause is None."""
-    with tempfile.TemporaryDirectory(dir=".") as name:
-        path = Path(name, "logs/night.log").absolute()
+    with in_empty_folder():
+        path = Path("logs/night.log").absolute()
         path.parent.mkdir()
         if is_link:
             path.symlink_to("../tonight.log")
         with open(path, "wb", buffering=0) as logger:
             logger.write(FIRST)
-            tool = subprocess.Popen(
-                [*COMMAND, "--follow", "logs/night.log"],
-                cwd=name,
-                stdout=subprocess.PIPE,
-                stderr=subprocess.PIPE,
-                bufsize=0,
-            )
-            try:
-                heading = tool.stdout.readline()  # By now it has the file open.
+            with Tool(*OPTIONS, "--follow", "logs/night.log") as tool:
+                tool.read_line()  # By now it has the file open.
                 logger.write(REST)
                 change(path)
                 if pause is not None:
                     time.sleep(pause)
                     tool.send_signal(signal.SIGINT)
-                rest, errors = tool.communicate(timeout=20)
-            finally:
-                tool.kill()
-        return tool.returncode, heading + rest, errors
+                return tool.result()
 
 
-MESSAGE = b'bootsplit: "logs/night.log": it was replaced while it was being followed\n'
+@check
+def a_replacement_ends_the_run_with_the_old_files_table():
+    message = b'bootsplit: "logs/night.log": it was replaced while it was being followed\n'
+    for (case, change), is_link in itertools.product(REPLACEMENTS.items(), [False, True]):
+        result = follow(change, is_link, None)
+        assert result == (2, TABLE, message), (case, is_link, result)
 
-for (case, change), is_link in itertools.product(REPLACEMENTS.items(), [False, True]):
-    result = follow(change, is_link, None)
-    assert result == (2, TABLE, MESSAGE), (case, is_link, result)
 
-for (case, change), is_link in itertools.product(OTHER_CHANGES.items(), [False, True]):
-    if not (is_link and case == "moved and linked"):  # A relative link can't be moved.
-        result = follow(change, is_link, 0.3)
-        assert result == (0, TABLE, b""), (case, is_link, result)
+@check
+def after_any_other_change_it_stays_with_the_file():
+    for (case, change), is_link in itertools.product(OTHER_CHANGES.items(), [False, True]):
+        if not (is_link and case == "moved and linked"):  # A relative link can't be moved.
+            result = follow(change, is_link, 0.3)
+            assert result == (0, TABLE, b""), (case, is_link, result)

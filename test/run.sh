@@ -86,21 +86,3 @@ for operand in restarted -; do
   [ $status = 2 ]
   expect_text errors 'it was cut or rewritten while it was being read'
 done
-
-# A table that's appended to the followed file would be read as more boots.
-printf 'U-Boot\nlogin:\nU-Boot\nlogin:\n' > night.log
-cp night.log original
-status=0
-timeout --preserve-status -s INT 3 \
-  "$PROGRAM" -b U-Boot -p 'Kernel panic' -r login: --follow night.log >> night.log 2> errors ||
-  status=$?
-cmp night.log original
-[ $status = 2 ]
-expect_text errors 'same file'
-
-# The message is given even if standard error is the capture too.
-status=0
-"$PROGRAM" -b U-Boot night.log >> night.log 2>&1 || status=$?
-[ $status = 2 ]
-echo "bootsplit: \"night.log\": it's the same file as standard output" >> original
-cmp night.log original

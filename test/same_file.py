@@ -1,16 +1,16 @@
 #!/usr/bin/env python3
-# Has the built program, $PROGRAM, read a capture in each way, with its output opened in each way.
-# It has to refuse just when the two are one file, and never change the capture.
+# Has the built program read a capture in each way, with its output opened in each way. It has to
+# refuse just when the two are one file, and never change the capture.
 import itertools
 import os
-import subprocess
-import tempfile
 from pathlib import Path
 
-COMMAND = [os.environ["PROGRAM"], "-b", "U-Boot", "-r", "login:"]
-CAPTURES = [b"", b"U-Boot\nlogin:\nU-Boot\nlogin:\n"]
+from harness import check, in_empty_folder, run, table_of
+
+OPTIONS = ["-b", "U-Boot", "-r", "login:"]
+TWO_BOOTS = b"U-Boot\nlogin:\nU-Boot\nlogin:\n"
 NAMES = ["night.log", "./night.log", "symbolic", "hard"]
-OUTPUT_MODES = {">>": "ab", ">": "wb", "1<>": "r+b"}
+OUTPUT_MODES = ["ab", "wb", "r+b"]  # These are the shell's >>, > and 1<>.
 
 # The operands, and the mode and offset at which standard input has the capture open, if it does.
 INPUTS = [([name], None, 0) for name in NAMES] + [
@@ -20,49 +20,67 @@ INPUTS = [([name], None, 0) for name in NAMES] + [
     for offset in [0, 7]
 ]
 
+CASES = list(itertools.product([b"", TWO_BOOTS], INPUTS, OUTPUT_MODES))
 
-def run(capture, operands, input_mode, offset, output_name, output_mode):
-    """Returns the finished run, and what the output file held after it."""
-    with tempfile.TemporaryDirectory(dir=".") as name:
-        folder = Path(name)
-        night = folder / "night.log"
+night = Path("night.log")
+
+
+def run_with_output(output_name, case, options=()):
+    """Returns the run's result, and what the output file held after it."""
+    capture, (operands, input_mode, offset), output_mode = case
+    with in_empty_folder():
         night.write_bytes(capture)
-        (folder / "symbolic").symlink_to("night.log")
-        os.link(night, folder / "hard")
-        (folder / "copy").write_bytes(capture)
+        os.symlink(night, "symbolic")
+        os.link(night, "hard")
+        Path("copy").write_bytes(capture)
         with (
             open(night if input_mode else os.devnull, input_mode or "rb") as stdin,
-            open(folder / output_name, output_mode) as stdout,
+            open(output_name, output_mode) as stdout,
         ):
             stdin.seek(offset)
             before = night.read_bytes()  # The mode of > has emptied it by now.
-            result = subprocess.run(
-                COMMAND + operands,
-                cwd=folder,
-                stdin=stdin,
-                stdout=stdout,
-                stderr=subprocess.PIPE,
-                timeout=20,
-            )
+            result = run(*OPTIONS, *options, *operands, stdin=stdin, stdout=stdout)
 
-        assert night.read_bytes() == before, "the capture was changed"
-        return result, (folder / output_name).read_bytes()
+        assert night.read_bytes() == before, ("the capture was changed", case)
+        return result, Path(output_name).read_bytes()
 
 
-for capture, (operands, mode, offset), (redirect, output_mode) in itertools.product(
-    CAPTURES, INPUTS, OUTPUT_MODES.items()
-):
-    case = (capture, operands, mode, offset, redirect)
-    follows = [[]] if operands in [[], ["-"]] else [[], ["--follow"]]
-    for follow, output_name in itertools.product(follows, ["night.log", "symbolic", "hard"]):
-        result, _ = run(capture, follow + operands, mode, offset, output_name, output_mode)
-        assert result.returncode == 2, (case, follow, output_name, result)
-        assert b"same file" in result.stderr, (case, follow, output_name, result)
+@check
+def the_capture_is_refused_as_the_output_under_any_name():
+    for case in CASES:
+        _, (operands, _, _), _ = case
+        follows = [[]] if operands in [[], ["-"]] else [[], ["--follow"]]
+        for follow, name in itertools.product(follows, ["night.log", "symbolic", "hard"]):
+            result, _ = run_with_output(name, case, follow)
+            assert result.exit_code == 2, (case, follow, name, result)
+            assert b"same file" in result.stderr, (case, follow, name, result)
 
-    # Another file gets the table that a pipe would, though it began with the same bytes. Opening
-    # /dev/stdin by name starts the file over.
-    unread = capture if operands == ["/dev/stdin"] else capture[offset:]
-    table = subprocess.run(COMMAND, input=unread, stdout=subprocess.PIPE, check=True).stdout
-    result, output = run(capture, operands, mode, offset, "copy", output_mode)
-    assert (result.returncode, result.stderr) == (0, b""), (case, result)
-    assert output == (capture + table if redirect == ">>" else table), (case, output)
+
+@check
+def a_copy_of_the_capture_gets_the_table_that_a_pipe_would():
+    for case in CASES:
+        capture, (operands, _, offset), output_mode = case
+
+        # Opening /dev/stdin by name starts the file over.
+        table = table_of(capture if operands == ["/dev/stdin"] else capture[offset:], OPTIONS)
+        result, output = run_with_output("copy", case)
+        assert (result.exit_code, result.stderr) == (0, b""), (case, result)
+        assert output == (capture + table if output_mode == "ab" else table), (case, output)
+
+
+@check
+def a_table_is_not_appended_to_the_followed_file_and_read_as_more_boots():
+    night.write_bytes(TWO_BOOTS)
+    with open(night, "ab") as stdout:
+        result = run(*OPTIONS, "-p", "Kernel panic", "--follow", night, stdout=stdout)
+    assert result.exit_code == 2 and b"same file" in result.stderr, result
+    assert night.read_bytes() == TWO_BOOTS
+
+
+@check
+def the_message_is_given_even_if_standard_error_is_the_capture_too():
+    night.write_bytes(TWO_BOOTS)
+    with open(night, "ab") as output:
+        result = run("-b", "U-Boot", night, stdout=output, stderr=output)
+    message = b'bootsplit: "night.log": it\'s the same file as standard output\n'
+    assert (result.exit_code, night.read_bytes()) == (2, TWO_BOOTS + message), result

@@ -68,7 +68,7 @@ def on_a_raw_port_0x04_is_an_ordinary_byte():
     for way in WAYS:
         board, console = pty.openpty()
         tty.setraw(console)
-        os.write(board, NOISY + b"U-Boot\n" + b" " * 32)  # This banner ends the boot after the 0x04.
+        os.write(board, NOISY + b"U-Boot\n" + b" " * 32)  # This banner ends the second boot.
         with reading(way, console, os.ttyname(console)) as tool:
             rows = [tool.read_line().split()[:5] for _ in range(3)]
             tool.terminate()

@@ -18,7 +18,8 @@ class Tool(subprocess.Popen):
     """A run of the program, which is killed if it outlasts its `with` block."""
 
     def __init__(self, *arguments, stdin=DEVNULL, stdout=PIPE, stderr=PIPE):
-        super().__init__([PROGRAM, *arguments], stdin=stdin, stdout=stdout, stderr=stderr, bufsize=0)
+        command = [PROGRAM, *arguments]
+        super().__init__(command, stdin=stdin, stdout=stdout, stderr=stderr, bufsize=0)
         self.lines_read = b""
 
     def __exit__(self, *exception):

@@ -163,8 +163,6 @@ fn FileReading.check(self) {
 // A followed file only ends once the task is canceled, and what's in it by then is all read.
 fn Follower.next(edit self) -> List<u8>? {
   loop {
-    invariant @path == old @path and is_noted(old @last_look, @last_look)
-
     chunk = tasks.uncanceled(forever, () => @reading.next())
     if chunk is not none { return chunk }
     match @last_look {

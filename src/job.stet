@@ -113,6 +113,7 @@ fn read_and_print(
 
   var chunks = input.chunks(options.follow)
   loop {
+    // Any failure leaves the loop, except one to print, which the output remembers.
     invariant print_rows never failed _ and Chunks.next never failed _
     invariant if output.print_problem is none { was_printing and io.write_stdout never failed _ }
     invariant chunks.followed_path() == followed_path
